@@ -1,0 +1,15 @@
+# Notes
+
+## Open questions
+- **Ties.** If two subjects have events at the same time, may one be the other's control? We say no, since it isn't event-free at that time. With coarse times, such as months, this makes the pools a little smaller.
+- **Repeat events.** Does a subject's second failure get a set? We say yes ("for each failure or departure"). Its controls still have to be event-free, so a subject is never a control after its first event, even if it leaves and comes back.
+- **Events that nobody observed.** What if an event is outside all of its subject's periods? We refuse the input, since that's usually a mistake in the data. The caller can choose instead that such an event gets no set and only ends the subject's time at risk.
+
+## Rules that must always hold
+1. Every control was under observation and event-free at its case's time, and meets the matching rules.
+2. Nobody who qualifies is overlooked. A subject that fails later remains eligible until then, and so does one that has already been a control.
+3. Every observed event gets exactly one set, and nobody is in a set twice.
+4. A case gets as many controls as I asked for. One with too few candidates gets all of them, and only such a case is marked short.
+5. The draw is fair, and a subject's reported chance is its real chance of being chosen.
+6. The histories that I'm told to examine are exactly those in the sets.
+7. The same input and seed give the same sample.
