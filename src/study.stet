@@ -1,0 +1,79 @@
+// What the caller supplies, and the checks that it has to pass.
+
+// A stretch of time under observation, which includes both of its ends. Times can be in any unit.
+pub data Period { from: Int, through: Int }
+
+// A machine, a subscriber or anything else that was observed. Results and problems refer to a
+// subject by its position in the caller's list.
+pub data Subject {
+  // These can be in any order, and may overlap.
+  periods: List<Period>,
+  // The times at which it failed or departed, in any order.
+  events: List<Int> = [],
+  // Traits that a control has to share with its case, such as a model and a site.
+  labels: List<Text> = [],
+  // Traits in which a control has to be near its case, such as an age or a load.
+  measures: List<Int> = [],
+}
+
+pub type ControlCount = Int where it >= 1
+pub type Tolerance = Int where it >= 0
+
+// What to do about an event that is outside all of its subject's periods. With `censor`, the event
+// gets no set, but its subject is no longer event-free from then on.
+pub type Unobserved = refuse | censor
+
+pub data Design {
+  controls_per_case: ControlCount,
+  // For each measure, the most that a control's may differ from its case's.
+  tolerances: List<Tolerance> = [],
+  unobserved_events: Unobserved = :refuse,
+}
+
+// The first subject whose data can't be used, and why.
+pub data InvalidSubject { subject: Size, reason: Reason }
+
+pub type Reason =
+  | reversed_period(Period)
+  | unobserved_event(Int)
+  | wrong_label_count
+  | wrong_measure_count
+
+InvalidSubject is Shown {
+  fn text(self) -> Text {
+    problem: Text = match @reason {
+      :reversed_period(period) =>
+        "a period that ends at {period.through}, before it starts at {period.from}"
+      :unobserved_event(time) => "an event at {time}, when it wasn't under observation"
+      :wrong_label_count => "a different number of labels from the first subject"
+      :wrong_measure_count => "a different number of measures from the design's tolerances"
+    }
+
+    "subject {@subject} has {problem}"
+  }
+}
+
+pub fn Subject.is_observed_at(self, time: Int) -> Bool {
+  @periods.any(period => period.from <= time <= period.through)
+}
+
+pub fn validate(subjects: [Subject], design: Design) fails InvalidSubject {
+  for position, subject in subjects {
+    if refusal(subject, subjects[0].labels.size, design) is some(reason) {
+      fail InvalidSubject { subject: position, reason }
+    }
+  }
+}
+
+fn refusal(subject: Subject, label_count: Size, design: Design) -> Reason? {
+  // A subject that lacked a label would silently match none of those that have it.
+  if subject.labels.size != label_count { return :wrong_label_count }
+  if subject.measures.size != design.tolerances.size { return :wrong_measure_count }
+
+  if subject.periods.first_where(period => period.through < period.from) is some(period) {
+    return :reversed_period(period)
+  }
+
+  if design.unobserved_events is :censor { return none }
+  :unobserved_event(try subject.events.first_where(time => not subject.is_observed_at(time)))
+}

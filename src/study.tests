@@ -1,0 +1,56 @@
+const design = Design { controls_per_case: 1 }
+
+const sound = Subject {
+  periods: [Period { from: 0, through: 9 }, Period { from: 20, through: 29 }],
+}
+
+test "an event can be at either end of any period" {
+  validate([Subject { ..sound, events: [each(0, 9, 20, 29)] }], design)
+}
+
+test "no subjects, no periods and a period of one moment are all accepted" {
+  validate([], design)
+  validate([Subject { periods: [] }, Subject { periods: [Period { from: 3, through: 3 }] }], design)
+}
+
+test "an event before, between or after the periods is refused unless the design censors it" {
+  time = each(-1, 10, 19, 30)
+  subjects = [sound, Subject { ..sound, events: [5, time] }]
+  expect validate(subjects, design) fails InvalidSubject {
+    subject: 1,
+    reason: :unobserved_event(time),
+  }
+
+  validate(subjects, Design { ..design, unobserved_events: :censor })
+}
+
+test "a period that ends before it starts is refused" {
+  period = Period { from: 4, through: 3 }
+  unobserved_events = each(Unobserved.all)
+  expect validate([Subject { periods: [period] }], Design {
+    ..design,
+    unobserved_events,
+  }) fails InvalidSubject { subject: 0, reason: :reversed_period(period) }
+}
+
+test "every subject needs the same traits" {
+  expect validate([sound, Subject { ..sound, labels: ["north"] }], design) fails InvalidSubject {
+    subject: 1,
+    reason: :wrong_label_count,
+  }
+
+  expect validate([Subject { ..sound, measures: [40] }], design) fails InvalidSubject {
+    subject: 0,
+    reason: :wrong_measure_count,
+  }
+
+  expect validate([sound], Design { ..design, tolerances: [2] }) fails InvalidSubject {
+    subject: 0,
+    reason: :wrong_measure_count,
+  }
+}
+
+test "a refusal says which subject to look at" {
+  problem = InvalidSubject { subject: 7, reason: :unobserved_event(12) }
+  expect "{problem}" == "subject 7 has an event at 12, when it wasn't under observation"
+}
