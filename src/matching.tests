@@ -1,0 +1,66 @@
+import random
+
+fn subject_with(take labels: List<Text>, take measures: List<Int>) -> Subject {
+  Subject { periods: [], labels, measures }
+}
+
+// Returns the subjects that the index says match this one, in order.
+fn Index.matches_of(self, subject: Size) -> List<Size> {
+  order = @subjects()
+  slot = order.find(subject) else panic("every subject has a slot")
+  @matches(slot).flat_map(run => order[run.from..run.to].list()).sorted()
+}
+
+test "labels have to be the same, each in its own place" {
+  subjects = [
+    subject_with(["a", "bc"], []),
+    subject_with(["ab", "c"], []),
+    subject_with(["bc", "a"], []),
+    subject_with(["a", "bc"], []),
+  ]
+
+  expect Index.new(subjects, []).matches_of(0) == [0, 3]
+}
+
+test "a measure can differ by its whole tolerance, and no more" {
+  index = Index.new([37, 38, 40, 42, 43].map(age => subject_with([], [age])), [2])
+  expect index.matches_of(2) == [1, 2, 3]
+}
+
+test "measures and tolerances can be as large as an Int" {
+  subjects = [Int.min_value(), -1, 0, Int.max_value()].map(n => subject_with([], [n]))
+  index = Index.new(subjects, [Int.max_value()])
+  expect index.matches_of(0) == [0, 1]
+  expect index.matches_of(3) == [2, 3]
+}
+
+test "it finds the same matches as comparing every pair" (seed: u32, size: u8) {
+  var rng = random.new(seed)
+  tolerances = List.filled_by(rng.below(4), _ => Tolerance(rng.below(6)))
+  subjects = List.filled_by(Int(size) / 2, _ => {
+    subject_with(["{rng.below(2)}"], tolerances.map(_ => rng.between(-8, 8)))
+  })
+
+  index = Index.new(subjects, tolerances)
+  for position, case in subjects {
+    var expected = List<Size>()
+    for other, subject in subjects {
+      is_close = every axis, tolerance in tolerances {
+        (subject.measures[axis] - case.measures[axis]).abs() <= tolerance
+      }
+
+      if is_close and subject.labels == case.labels { expected.push(other) }
+    }
+
+    expect index.matches_of(position) == expected
+  }
+}
+
+test "matches on labels alone, or on one measure, are a single run" {
+  var rng = random.new(1)
+  by_label = Index.new(List.filled_by(500, _ => subject_with(["{rng.below(9)}"], [])), [])
+  by_measure = Index.new(List.filled_by(500, _ => subject_with([], [rng.below(99)])), [7])
+  for slot in 0..500 {
+    expect by_label.matches(slot).size == 1 and by_measure.matches(slot).size == 1
+  }
+}
