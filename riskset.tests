@@ -1,0 +1,83 @@
+fn observed(from: Int, through: Int, take events: List<Int> = []) -> Subject {
+  Subject { periods: [Period { from, through }], events }
+}
+
+// With more places than subjects, each set has all of its candidates.
+fn everyone(subjects: [Subject], take tolerances: List<Tolerance> = []) -> List<List<Size>> {
+  sample(subjects, Design { controls_per_case: 99, tolerances }, 1).sets.map(set => set.controls)
+}
+
+test "controls were under observation at the case's time" {
+  away = Subject { periods: [Period { from: 0, through: 4 }, Period { from: 6, through: 9 }] }
+  subjects = [
+    observed(0, 9, [5]),
+    observed(0, 4),
+    observed(0, 5),
+    observed(5, 9),
+    observed(6, 9),
+    away,
+  ]
+
+  expect everyone(subjects) == [[2, 3]]
+}
+
+test "a subject that fails later is eligible until then, and a control can be used again" {
+  expect everyone([observed(0, 9, [3]), observed(0, 9, [4]), observed(0, 9)]) == [[1, 2], [2]]
+}
+
+test "subjects that fail at the same time aren't each other's controls" {
+  expect everyone([observed(0, 9, [3]), observed(0, 9, [3]), observed(0, 9)]) == [[2], [2]]
+}
+
+test "a repeat failure gets a set, but its subject isn't a control in between" {
+  subjects = [observed(0, 9, [7, 2]), observed(0, 9, [5]), observed(0, 9)]
+  expect everyone(subjects) == [[1, 2], [2], [2]]
+}
+
+test "a censored event gets no set, and still ends its subject's risk" {
+  subjects = [observed(0, 9, [5]), observed(3, 9, [1]), observed(0, 6, [8])]
+  design = Design { controls_per_case: 9, unobserved_events: :censor }
+  expect sample(subjects, design, 1).sets.map(set => set.controls) == [[2]]
+  expect sample(subjects, Design { controls_per_case: 9 }, 1) fails InvalidSubject {
+    subject: 1,
+    reason: :unobserved_event(1),
+  }
+}
+
+test "controls meet all of the matching rules" {
+  subjects = [
+    Subject { ..observed(0, 9, [5]), labels: ["north"], measures: [40, 7] },
+    Subject { ..observed(0, 9), labels: ["north"], measures: [42, 6] },
+    Subject { ..observed(0, 9), labels: ["south"], measures: [40, 7] },
+    Subject { ..observed(0, 9), labels: ["north"], measures: [43, 7] },
+    Subject { ..observed(0, 9), labels: ["north"], measures: [40, 5] },
+  ]
+
+  expect everyone(subjects, [2, 1]) == [[1]]
+}
+
+test "a case is short only if it has fewer candidates than were asked for" {
+  subjects = [observed(0, 9, [1]), observed(0, 9, [2]), observed(0, 9, [3]), observed(0, 9, [4])]
+  sets = sample(subjects, Design { controls_per_case: 2 }, 1).sets
+  expect sets.map(set => set.candidates) == [3, 2, 1, 0]
+  expect sets.map(set => set.controls.size) == [2, 2, 1, 0]
+  expect sets.map(set => set.is_short) == [false, false, true, true]
+}
+
+test "without events there are no sets" {
+  expect everyone([]).is_empty() and everyone([observed(0, 9)]).is_empty()
+}
+
+test "events can be at the first and last possible times" {
+  (first, last) = (Int.min_value(), Int.max_value())
+  subjects = [observed(first, last, [last]), observed(first, last, [first]), observed(first, last)]
+  design = Design { controls_per_case: Int.max_value() }
+  expect sample(subjects, design, 1).sets.map(set => set.controls) == [[0, 2], [2]]
+}
+
+test "the seed decides the sample" {
+  subjects = List.filled_by(99, i => observed(0, 9, if i < 9 { [i] } else { [] }))
+  design = Design { controls_per_case: 2 }
+  expect sample(subjects, design, 1) == sample(subjects, design, 1)
+  expect sample(subjects, design, 1).sets != sample(subjects, design, 2).sets
+}
