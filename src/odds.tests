@@ -1,0 +1,32 @@
+type Step = add(u16, u16, u8) | collect(u16)
+
+test "it agrees with a plain list of the chances of being missed" (steps: List<Step>) {
+  // These sizes are on both sides of each new level.
+  size = each(1, 16, 17, 256, 257, 600)
+  var odds = Odds.new(size), missed = List.filled(size, 1.0)
+  for step in steps {
+    match step {
+      :add(a, b, share) => {
+        ends = [Size(a) % (size + 1), Size(b) % (size + 1)].sorted()
+        chance = F64(share) / 255.0
+        odds.add(ends[0], ends[1], chance)
+        for slot in ends[0]..ends[1] { missed[slot] *= 1.0 - chance }
+      }
+      :collect(pick) => {
+        slot = Size(pick) % size
+        expect odds.collect(slot).is_near(1.0 - missed[slot], 1e-12)
+        missed[slot] = 1.0
+      }
+    }
+  }
+
+  for slot in 0..size { expect odds.collect(slot).is_near(1.0 - missed[slot], 1e-12) }
+}
+
+test "a certainty stays exactly 1, and no chance exceeds it" (share: u32, other_share: u32) {
+  (a, b) = (1.0 / (F64(share) + 1.0), 1.0 / (F64(other_share) + 1.0))
+  expect either(a, 1.0) == 1.0 and either(1.0, a) == 1.0
+  expect a <= either(a, b) <= 1.0
+}
+
+expect either(1e-20, 1e-20) == 2e-20
