@@ -31,9 +31,20 @@ pub data MatchedSet {
   is_short: Bool,
 }
 
+pub data Chosen {
+  subject: Size,
+  // The number of subjects that it stands for, which is 1 over its chance of being chosen.
+  weight: F64,
+}
+
 pub data Sample {
   // One for each observed event, in order of time and then of case.
   sets: List<MatchedSet>,
+  // The histories to examine. Each subject that's in any set is here once, in order of position.
+  chosen: List<Chosen>,
+  // For every subject, its chance of being in at least one set, which doesn't depend on the seed.
+  // It's 1 for a case, and 0 for a subject that was never a candidate.
+  chances: List<F64>,
 }
 
 // Draws controls for every observed event. The same arguments always give the same sample.
@@ -51,6 +62,10 @@ pub fn sample(subjects: [Subject], design: Design, seed: Int) -> Sample fails In
     sweep.advance_to(case.time)
     pool = Pool.new(index.matches(slot_of[case.subject]), sweep.at_risk)
     slots = pool.draw(edit rng, min(design.controls_per_case, pool.size), sweep.at_risk)
+    if pool.size > 0 {
+      sweep.record_draw(pool.runs, F64(slots.size) / F64(pool.size))
+    }
+
     sets.push(MatchedSet {
       time: case.time,
       case: case.subject,
@@ -60,7 +75,24 @@ pub fn sample(subjects: [Subject], design: Design, seed: Int) -> Sample fails In
     })
   }
 
-  Sample { sets }
+  chance_in = sweep.finish()
+  var chances = slot_of.map(slot => chance_in[slot])
+  for set in sets { chances[set.case] = 1.0 }
+  Sample { chosen: chosen_in(sets, chances), sets, chances }
+}
+
+fn chosen_in(sets: [MatchedSet], chances: [F64]) -> List<Chosen> {
+  var is_chosen = List.filled(chances.size, false), chosen = List<Chosen>()
+  for set in sets {
+    is_chosen[set.case] = true
+    for control in set.controls { is_chosen[control] = true }
+  }
+
+  for subject, chance in chances {
+    if is_chosen[subject] { chosen.push(Chosen { subject, weight: 1.0 / chance }) }
+  }
+
+  chosen
 }
 
 fn inverse(permutation: [Size]) -> List<Size> {

@@ -81,3 +81,26 @@ test "the seed decides the sample" {
   expect sample(subjects, design, 1) == sample(subjects, design, 1)
   expect sample(subjects, design, 1).sets != sample(subjects, design, 2).sets
 }
+
+test "a subject's chance grows with each draw that it's a candidate for" {
+  // The first draw is one of 4, and the second is one of 2.
+  subjects = [
+    observed(0, 9, [2]),
+    observed(0, 9, [6]),
+    observed(0, 9),
+    observed(0, 3),
+    observed(0, 3),
+    observed(5, 9),
+    observed(3, 5),
+  ]
+
+  drawn = sample(subjects, Design { controls_per_case: 1 }, each(0..5))
+  expect drawn.chances == [1.0, 1.0, 0.625, 0.25, 0.25, 0.5, 0.0]
+}
+
+test "a history is listed once, however many sets it's in" {
+  subjects = [observed(0, 9), observed(0, 9, [4]), observed(7, 9), observed(0, 9, [2, 3])]
+  drawn = sample(subjects, Design { controls_per_case: 2 }, 1)
+  expect drawn.chosen.map(chosen => chosen.subject) == [0, 1, 3]
+  expect drawn.chosen.all(chosen => chosen.weight == 1.0)
+}

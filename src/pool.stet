@@ -6,7 +6,7 @@ import ./matching { Run }
 import ./tally { Tally }
 
 // `ends[i]` is the number of candidates in `runs[..=i]`, and `size` is the number in all.
-pub type Pool { runs: List<Run>, ends: List<Int>, pub readonly size: Size }
+pub type Pool { pub readonly runs: List<Run>, ends: List<Int>, pub readonly size: Size }
 
 // The candidates are the slots in these runs for which `at_risk` counts 1.
 pub fn Pool.new(take runs: List<Run>, at_risk: Tally) -> Pool {

@@ -61,13 +61,32 @@ fn expect_agreement(subjects: [Subject], design: Design, seed: Int) {
   sample = riskset.sample(subjects, design, seed)
   expect sample.sets.map(set => (set.time, set.case)) == observed_events(subjects)
 
+  var missed = List.filled(subjects.size, 1.0), in_a_set = Set<Size>()
   for set in sample.sets {
     pool = candidates(subjects, design, set.case, set.time)
     expect set.candidates == pool.size
     expect set.is_short == (pool.size < design.controls_per_case)
     expect set.controls.size == min(pool.size, design.controls_per_case)
     expect set.controls == pool.filter(candidate => set.controls.has(candidate))
+
+    missed[set.case] = 0.0
+    for candidate in pool {
+      missed[candidate] *= 1.0 - F64(set.controls.size) / F64(pool.size)
+    }
+
+    in_a_set.add(set.case)
+    in_a_set.extend(set.controls)
   }
+
+  expect sample.chances.size == subjects.size
+  for position, chance in sample.chances {
+    expect chance.is_near(1.0 - missed[position], 1e-12) and 0.0 <= chance <= 1.0
+    expect (chance == 0.0) == (missed[position] == 1.0)
+    if missed[position] == 0.0 { expect chance == 1.0 }
+  }
+
+  expect sample.chosen.map(chosen => chosen.subject) == in_a_set.keys().sorted()
+  for chosen in sample.chosen { expect chosen.weight == 1.0 / sample.chances[chosen.subject] }
 }
 
 test "small studies agree with the model" (seed: u32, size: u8) {
@@ -80,4 +99,26 @@ test "studies that need deep trees agree with the model" {
   var rng = random.new(each(0..6))
   (subjects, design) = random_study(edit rng, 700)
   expect_agreement(subjects, design, 1)
+}
+
+// This uses no formula for the chances, so it would catch one that the model gets wrong too.
+test "over many seeds, each subject is chosen as often as its chance says" {
+  var rng = random.new(each(0..3))
+  (subjects, design) = random_study(edit rng, 60)
+  one_each = Design { ..design, controls_per_case: 1 }
+  rounds = 1000
+
+  var times_chosen = List.filled(subjects.size, 0)
+  for seed in 0..rounds {
+    for chosen in riskset.sample(subjects, one_each, seed).chosen {
+      times_chosen[chosen.subject] += 1
+    }
+  }
+
+  chances = riskset.sample(subjects, one_each, 0).chances
+  expect chances.count(chance => 0.0 < chance < 1.0) >= 5
+  for position, chance in chances {
+    deviation = (F64(rounds) * chance * (1.0 - chance)).sqrt()
+    expect (F64(times_chosen[position]) - F64(rounds) * chance).abs() <= 4.0 * deviation
+  }
 }
