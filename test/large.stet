@@ -1,0 +1,67 @@
+// Samples from a million subjects under several designs, and checks some of the sets by brute
+// force.
+
+import random
+import riskset { Design, MatchedSet, Period, Subject, Tolerance }
+
+const subject_count = 1_000_000
+
+// About one subject in twenty fails.
+fn population(label_values: Int, measure_count: Size) -> List<Subject> {
+  var rng = random.new(1)
+  List.filled_by(subject_count, _ => {
+    from = rng.below(3000)
+    through = from + rng.below(2000)
+    Subject {
+      periods: [Period { from: from - 400, through: from - 100 }, Period { from, through }],
+      events: if rng.below(20) == 0 { [through] } else { [] },
+      labels: ["site {rng.below(label_values)}"],
+      measures: List.filled_by(measure_count, _ => rng.below(1000)),
+    }
+  })
+}
+
+fn is_candidate(subject: Subject, case: Subject, time: Int, design: Design) -> Bool {
+  for i, tolerance in design.tolerances {
+    if (subject.measures[i] - case.measures[i]).abs() > tolerance { return false }
+  }
+
+  subject.labels == case.labels
+    and subject.periods.any(period => period.from <= time <= period.through)
+    and subject.events.all(event => event > time)
+}
+
+fn is_right(set: MatchedSet, subjects: [Subject], design: Design) -> Bool {
+  case = subjects[set.case]
+  set.candidates == subjects.count(subject => is_candidate(subject, case, set.time, design))
+    and set.controls.size == min(set.candidates, design.controls_per_case)
+    and set.controls.all(control => is_candidate(subjects[control], case, set.time, design))
+}
+
+fn try_design(label_values: Int, tolerances: [Tolerance]) {
+  subjects = population(label_values, tolerances.size)
+  design = Design { controls_per_case: 5, tolerances }
+  start = Clock.monotonic()
+  sample = riskset.sample(subjects, design, 1)
+  elapsed = Clock.monotonic() - start
+  Console.print(
+    "{label_values} sites, tolerances {tolerances}: {sample.sets.size} sets in {elapsed}"
+  )
+
+  for at in 0..sample.sets.size by 5000 {
+    if not is_right(sample.sets[at], subjects, design) { panic("set {at} is wrong") }
+  }
+
+  // The weights of those chosen should add up to about the number that could have been.
+  represented = sample.chosen.sum(chosen => chosen.weight)
+  eligible = F64(sample.chances.count(chance => chance > 0.0))
+  if (represented / eligible - 1.0).abs() > 0.02 { panic("{represented} stand for {eligible}") }
+}
+
+fn main() {
+  try_design(1, [])
+  try_design(100_000, [])
+  try_design(20, [50])
+  try_design(1, [100, 100])
+  try_design(20, [100, 100, 100])
+}
