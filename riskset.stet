@@ -52,10 +52,9 @@ pub fn sample(subjects: [Subject], design: Design, seed: Int) -> Sample fails In
   study.validate(subjects, design)
 
   index = Index.new(subjects, design.tolerances)
-  subject_in = index.subjects()
-  slot_of = inverse(subject_in)
+  slot_of = inverse(index.order)
 
-  var sweep = Sweep.new(timeline.changes(subjects, subject_in), subjects.size)
+  var sweep = Sweep.new(timeline.changes(subjects, index.order), subjects.size)
   var rng = random.new(seed), sets = List<MatchedSet>()
   for case in timeline.cases(subjects) {
     // The case's own event has ended its risk by now, so it isn't among its candidates.
@@ -69,7 +68,7 @@ pub fn sample(subjects: [Subject], design: Design, seed: Int) -> Sample fails In
     sets.push(MatchedSet {
       time: case.time,
       case: case.subject,
-      controls: slots.map(slot => subject_in[slot]).sorted(),
+      controls: slots.map(slot => index.order[slot]).sorted(),
       candidates: pool.size,
       is_short: pool.size < design.controls_per_case,
     })

@@ -5,12 +5,20 @@
 
 import ./study { Subject, Tolerance }
 
-const leaf_size = 8
+const leaf_size = 32
 
 // The slots `from..to`.
 pub data Run { from: Size, to: Size }
 
-pub type Index { points: List<Point>, tolerances: List<Tolerance>, root: Node }
+pub type Index {
+  // The subject in each slot.
+  pub readonly order: List<Size>,
+  // For each axis, every slot's coordinate. A leaf is searched much faster here than in its Points,
+  // whose lists are scattered in memory.
+  columns: List<List<Int>>,
+  tolerances: List<Tolerance>,
+  root: Node,
+}
 
 // The first coordinate is a number that stands for the subject's labels, and has a tolerance of 0.
 // The others are its measures.
@@ -26,17 +34,15 @@ pub fn Index.new(subjects: [Subject], measure_tolerances: [Tolerance]) -> Index 
   var tolerances: List<Tolerance> = [0], points = points_of(subjects)
   tolerances.extend(measure_tolerances)
   root = arrange(edit points, 0, tolerances)
-  Index { points, tolerances, root }
+  columns = List.filled_by(tolerances.size, axis => points.map(point => point.coordinates[axis]))
+  Index { order: points.map(point => point.subject), columns, tolerances, root }
 }
-
-// Returns the subject in each slot.
-pub fn Index.subjects(self) -> List<Size> { @points.map(point => point.subject) }
 
 // Returns the slots of all the subjects that match the one in `slot`, including its own. The runs
 // are in order, and don't overlap.
 pub fn Index.matches(self, slot: Size) -> List<Run> {
   var runs = List<Run>()
-  @search(@root, @points[slot].coordinates, edit runs)
+  @search(@root, @columns.map(column => column[slot]), edit runs)
   runs
 }
 
@@ -101,9 +107,7 @@ fn Index.search(self, node: Node, center: [Int], edit runs: List<Run>) {
       @search(halves.right, center, edit runs)
     } else {
       for slot in node.run.from..node.run.to {
-        if is_near(@points[slot].coordinates, center, @tolerances) {
-          add_run(edit runs, Run { from: slot, to: slot + 1 })
-        }
+        if @is_near(slot, center) { add_run(edit runs, Run { from: slot, to: slot + 1 }) }
       }
     }
   }
@@ -123,9 +127,9 @@ fn overlap(extents: [Extent], center: [Int], tolerances: [Tolerance]) -> Overlap
   if is_inside { :inside } else { :partial }
 }
 
-fn is_near(coordinates: [Int], center: [Int], tolerances: [Tolerance]) -> Bool {
-  for axis, tolerance in tolerances {
-    if (i128(coordinates[axis]) - center[axis]).abs() > tolerance { return false }
+fn Index.is_near(self, slot: Size, center: [Int]) -> Bool {
+  for axis, tolerance in @tolerances {
+    if (i128(@columns[axis][slot]) - center[axis]).abs() > tolerance { return false }
   }
 
   true

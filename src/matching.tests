@@ -6,9 +6,8 @@ fn subject_with(take labels: List<Text>, take measures: List<Int>) -> Subject {
 
 // Returns the subjects that the index says match this one, in order.
 fn Index.matches_of(self, subject: Size) -> List<Size> {
-  order = @subjects()
-  slot = order.find(subject) else panic("every subject has a slot")
-  @matches(slot).flat_map(run => order[run.from..run.to].list()).sorted()
+  slot = @order.find(subject) else panic("every subject has a slot")
+  @matches(slot).flat_map(run => @order[run.from..run.to].list()).sorted()
 }
 
 test "labels have to be the same, each in its own place" {
@@ -37,7 +36,7 @@ test "measures and tolerances can be as large as an Int" {
 test "it finds the same matches as comparing every pair" (seed: u32, size: u8) {
   var rng = random.new(seed)
   tolerances = List.filled_by(rng.below(4), _ => Tolerance(rng.below(6)))
-  subjects = List.filled_by(Int(size) / 2, _ => {
+  subjects = List.filled_by(Int(size), _ => {
     subject_with(["{rng.below(2)}"], tolerances.map(_ => rng.between(-8, 8)))
   })
 
