@@ -59,6 +59,8 @@ fn points_of(subjects: [Subject]) -> List<Point> {
 
 // Puts the points in the tree's order, and returns the tree. Their slots begin at `from`.
 fn arrange(edit points: [Point], from: Size, tolerances: [Tolerance]) -> Node {
+  decreases points.size
+
   run = Run { from, to: from + points.size }
   extents = List.filled_by(tolerances.size, axis => extent_of(points, axis))
   axis = widest_axis(extents, tolerances) else return Node { run, extents, halves: none }
@@ -68,6 +70,8 @@ fn arrange(edit points: [Point], from: Size, tolerances: [Tolerance]) -> Node {
   if points.size <= leaf_size { return Node { run, extents, halves: none } }
 
   middle = points.size / 2
+
+  // allow(deep-input): Each level halves the points.
   left = arrange(edit points[..middle], from, tolerances)
   right = arrange(edit points[middle..], from + middle, tolerances)
   Node { run, extents, halves: Box.of(Halves { left, right }) }

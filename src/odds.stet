@@ -7,8 +7,12 @@ const block_size = 16
 pub type Odds { pending: List<F64>, blocks: Box<Odds>? }
 
 pub fn Odds.new(size: Size) -> Odds {
+  decreases size
+
   pending = List.filled(size, 0.0)
   if size <= block_size { return Odds { pending, blocks: none } }
+
+  // allow(deep-input): Each level is a sixteenth of the size of the last.
   Odds { pending, blocks: Box.of(Odds.new(size.ceil_div(block_size))) }
 }
 

@@ -1,5 +1,7 @@
 // What the caller supplies, and the checks that it has to pass.
 
+import ./rules { is_observed, is_usable }
+
 // A stretch of time under observation, which includes both of its ends. Times can be in any unit.
 pub data Period { from: Int, through: Int }
 
@@ -54,10 +56,14 @@ InvalidSubject is Shown {
 }
 
 pub fn Subject.is_observed_at(self, time: Int) -> Bool {
+  claim result == is_observed(self, time)
+
   @periods.any(period => period.from <= time <= period.through)
 }
 
 pub fn validate(subjects: [Subject], design: Design) fails InvalidSubject {
+  claim succeeds == every subject in subjects { is_usable(subject, subjects[0], design) }
+
   for position, subject in subjects {
     if refusal(subject, subjects[0].labels.size, design) is some(reason) {
       fail InvalidSubject { subject: position, reason }

@@ -1,0 +1,29 @@
+// The rules in the words of the spec. The claims are written in these terms, and no code uses them.
+
+import ./study { Design, Subject, Tolerance }
+
+pub spec fn is_observed(subject: Subject, time: Int) -> Bool {
+  any period in subject.periods { period.from <= time <= period.through }
+}
+
+pub spec fn is_at_risk(subject: Subject, time: Int) -> Bool {
+  is_observed(subject, time) and every event in subject.events { event > time }
+}
+
+pub spec fn is_match(subject: Subject, case: Subject, tolerances: [Tolerance]) -> Bool {
+  subject.labels == case.labels
+    and subject.measures.size == tolerances.size
+    and case.measures.size == tolerances.size
+    and every i, tolerance in tolerances {
+      -tolerance <= subject.measures[i] - case.measures[i] <= tolerance
+    }
+}
+
+pub spec fn is_usable(subject: Subject, first: Subject, design: Design) -> Bool {
+  subject.labels.size == first.labels.size
+    and subject.measures.size == design.tolerances.size
+    and (every period in subject.periods { period.from <= period.through })
+    and every event in subject.events {
+      is_observed(subject, event) or design.unobserved_events is :censor
+    }
+}
