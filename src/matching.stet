@@ -3,6 +3,9 @@
 // The subjects are lined up in the order of a k-d tree's leaves, where a subject's place is called
 // its slot. Similar subjects end up side by side, so a case's matches are a few runs of slots.
 
+part matching_proofs
+
+import ./rules { is_match }
 import ./study { Subject, Tolerance }
 
 const leaf_size = 32
@@ -19,6 +22,9 @@ pub type Index {
   tolerances: List<Tolerance>,
   root: Node,
 }
+  claim @columns.size == @tolerances.size
+    and every column in @columns { column.size == @order.size }
+  claim @root.run.from == 0 and @root.run.to == @order.size and bounds_columns(@root, @columns)
 
 // The first coordinate is a number that stands for the subject's labels, and has a tolerance of 0.
 // The others are its measures.
@@ -29,26 +35,52 @@ type Node { run: Run, extents: List<Extent>, halves: Box<Halves>? }
 data Halves { left: Node, right: Node }
 data Extent { low: Int, high: Int }
 
-// Each subject must have a measure for each tolerance.
 pub fn Index.new(subjects: [Subject], measure_tolerances: [Tolerance]) -> Index {
+  proved require every subject in subjects { subject.measures.size == measure_tolerances.size }
+  claim is_ordering(result.order, subjects.size)
+  claim every a in 0..subjects.size {
+    every b in 0..subjects.size {
+      result.are_near(a, b)
+        == is_match(subjects[result.order[a]], subjects[result.order[b]], measure_tolerances)
+    }
+  }
+
   var tolerances: List<Tolerance> = [0], points = points_of(subjects)
   tolerances.extend(measure_tolerances)
+  spec unarranged = points
   root = arrange(edit points, 0, tolerances)
   columns = List.filled_by(tolerances.size, axis => points.map(point => point.coordinates[axis]))
-  Index { order: points.map(point => point.subject), columns, tolerances, root }
+  proof columns_are_bounded(root, points, columns)
+  order = points.map(point => point.subject)
+  proof permutation_map(points, unarranged, point => Int(point.subject))
+  prove unarranged.map(point => Int(point.subject)) == range_list(0, subjects.size)
+  prove order.map(each => Int(each)) == points.map(point => Int(point.subject))
+  Index { order, columns, tolerances, root }
 }
 
 // Returns the slots of all the subjects that match the one in `slot`, including its own. The runs
 // are in order, and don't overlap.
 pub fn Index.matches(self, slot: Size) -> List<Run> {
+  require slot < @order.size
+  claim are_ordered(result, @order.size)
+  claim every other in 0..@order.size { covers(result, other) == @are_near(other, slot) }
+
   var runs = List<Run>()
   @search(@root, @columns.map(column => column[slot]), edit runs)
   runs
 }
 
 fn points_of(subjects: [Subject]) -> List<Point> {
+  claim result.size == subjects.size
+  claim every i, point in result { point.subject == i and stands_for(point, subjects) }
+
   var first_with_labels = Map<List<Text>, Size>(), points = List<Point>()
   for position, subject in subjects {
+    invariant points.size == position
+    invariant every i, point in points { point.subject == i and stands_for(point, subjects) }
+    invariant every labels, first in first_with_labels { first == first_with(subjects, labels) }
+    invariant every i in 0..position { first_with_labels.has(subjects[i].labels) }
+
     var coordinates: List<Int> = [first_with_labels.get_or_insert(subject.labels, position)]
     coordinates.extend(subject.measures)
     points.push(Point { subject: position, coordinates })
@@ -60,13 +92,17 @@ fn points_of(subjects: [Subject]) -> List<Point> {
 // Puts the points in the tree's order, and returns the tree. Their slots begin at `from`.
 fn arrange(edit points: [Point], from: Size, tolerances: [Tolerance]) -> Node {
   decreases points.size
+  claim is_permutation(points, old points)
+  claim result.run.from == from and bounds_points(result, points, tolerances.size)
 
   run = Run { from, to: from + points.size }
   extents = List.filled_by(tolerances.size, axis => extent_of(points, axis))
+  prove are_within(points, extents)
   axis = widest_axis(extents, tolerances) else return Node { run, extents, halves: none }
 
   // Leaves are sorted too, so that matches on a single measure are never scattered.
   points.sort_by_int(point => point.coordinates[axis])
+  prove are_within(points, extents)
   if points.size <= leaf_size { return Node { run, extents, halves: none } }
 
   middle = points.size / 2
@@ -74,10 +110,16 @@ fn arrange(edit points: [Point], from: Size, tolerances: [Tolerance]) -> Node {
   // allow(deep-input): Each level halves the points.
   left = arrange(edit points[..middle], from, tolerances)
   right = arrange(edit points[middle..], from + middle, tolerances)
+  prove is_permutation(points, old points)
+  prove are_within(points, extents)
   Node { run, extents, halves: Box.of(Halves { left, right }) }
 }
 
 fn extent_of(points: [Point], axis: Size) -> Extent {
+  claim every point in points {
+    axis < point.coordinates.size and result.low <= point.coordinates[axis] <= result.high
+  }
+
   var low = Int.max_value(), high = Int.min_value()
   for point in points {
     low = min(low, point.coordinates[axis])
@@ -103,6 +145,15 @@ fn widest_axis(extents: [Extent], tolerances: [Tolerance]) -> Size? {
 
 // Adds the node's slots whose points are within tolerance of `center`.
 fn Index.search(self, node: Node, center: [Int], edit runs: List<Run>) {
+  proved require bounds_columns(node, @columns) and node.run.to <= @order.size
+  proved require center.size == @tolerances.size and are_ordered(runs, node.run.from)
+  claim are_ordered(runs, node.run.to)
+  claim every slot in 0..@order.size {
+    covers(runs, slot)
+      == (covers(old runs, slot)
+        or (node.run.from <= slot < node.run.to and @is_within(slot, center)))
+  }
+
   match overlap(node.extents, center, @tolerances) {
     :outside => {}
     :inside => add_run(edit runs, node.run)
@@ -111,6 +162,13 @@ fn Index.search(self, node: Node, center: [Int], edit runs: List<Run>) {
       @search(halves.right, center, edit runs)
     } else {
       for slot in node.run.from..node.run.to {
+        invariant are_ordered(runs, slot)
+        invariant every each in 0..@order.size {
+          covers(runs, each)
+            == (covers(old runs, each)
+              or (node.run.from <= each < slot and @is_within(each, center)))
+        }
+
         if @is_near(slot, center) { add_run(edit runs, Run { from: slot, to: slot + 1 }) }
       }
     }
@@ -120,6 +178,20 @@ fn Index.search(self, node: Node, center: [Int], edit runs: List<Run>) {
 type Overlap = outside | partial | inside
 
 fn overlap(extents: [Extent], center: [Int], tolerances: [Tolerance]) -> Overlap {
+  require center.size == extents.size and tolerances.size == extents.size
+  claim if result is :outside {
+    any axis, extent in extents {
+      extent.high < center[axis] - tolerances[axis] or extent.low > center[axis] + tolerances[axis]
+    }
+  }
+
+  claim if result is :inside {
+    every axis, extent in extents {
+      extent.low >= center[axis] - tolerances[axis]
+        and extent.high <= center[axis] + tolerances[axis]
+    }
+  }
+
   var is_inside = true
   for axis, extent in extents {
     low = i128(center[axis]) - tolerances[axis]
@@ -132,6 +204,8 @@ fn overlap(extents: [Extent], center: [Int], tolerances: [Tolerance]) -> Overlap
 }
 
 fn Index.is_near(self, slot: Size, center: [Int]) -> Bool {
+  claim result == @is_within(slot, center)
+
   for axis, tolerance in @tolerances {
     if (i128(@columns[axis][slot]) - center[axis]).abs() > tolerance { return false }
   }
@@ -140,9 +214,41 @@ fn Index.is_near(self, slot: Size, center: [Int]) -> Bool {
 }
 
 fn add_run(edit runs: List<Run>, run: Run) {
+  proved require are_ordered(runs, run.from) and run.from <= run.to
+  claim are_ordered(runs, run.to)
+  claim every slot: Int {
+    covers(runs, slot) == (covers(old runs, slot) or run.from <= slot < run.to)
+  }
+
   if edit runs.last() is some(last) and last.to == run.from {
     last.to = run.to
   } else {
     runs.push(run)
+  }
+}
+
+// The claims above are written in these terms.
+
+// Whether `order` has each number below `size` exactly once.
+pub spec fn is_ordering(order: [Size], size: Int) -> Bool {
+  order.size == size and is_permutation(order.map(each => Int(each)), range_list(0, size))
+}
+
+pub spec fn covers(runs: [Run], slot: Int) -> Bool {
+  any run in runs { run.from <= slot < run.to }
+}
+
+// Whether the runs are in order, don't overlap, and end by `limit`.
+pub spec fn are_ordered(runs: [Run], limit: Int) -> Bool {
+  (every run in runs { run.from <= run.to <= limit }) and every i in 0..runs.size {
+    every j in 0..i { runs[j].to <= runs[i].from }
+  }
+}
+
+pub spec fn Index.are_near(self, a: Int, b: Int) -> Bool {
+  every axis, tolerance in @tolerances {
+    0 <= a < @order.size
+      and 0 <= b < @order.size
+      and -tolerance <= @columns[axis][a] - @columns[axis][b] <= tolerance
   }
 }

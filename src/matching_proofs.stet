@@ -1,0 +1,82 @@
+// What makes the k-d tree sound.
+
+part of matching
+
+spec fn Index.is_within(self, slot: Int, center: [Int]) -> Bool {
+  every axis, tolerance in @tolerances {
+    axis < center.size
+      and 0 <= slot < @order.size
+      and -tolerance <= @columns[axis][slot] - center[axis] <= tolerance
+  }
+}
+
+spec fn first_with(subjects: [Subject], labels: [Text]) -> Int {
+  subjects.find_where(subject => subject.labels == labels) else -1
+}
+
+spec fn stands_for(point: Point, subjects: [Subject]) -> Bool {
+  point.subject < subjects.size
+    and point.coordinates
+      == [first_with(subjects, subjects[point.subject].labels)] + subjects[point.subject].measures
+}
+
+spec fn is_split(run: Run, halves: Halves) -> Bool {
+  (left, right) = (halves.left.run, halves.right.run)
+  left.from == run.from
+    and left.to == right.from
+    and right.to == run.to
+    and run.from <= left.to <= run.to
+}
+
+spec fn are_within(points: [Point], extents: [Extent]) -> Bool {
+  every point in points {
+    every axis, extent in extents {
+      axis < point.coordinates.size and extent.low <= point.coordinates[axis] <= extent.high
+    }
+  }
+}
+
+// Whether the node and those below it have true extents. `points` has just the node's own.
+spec fn bounds_points(node: Node, points: [Point], axis_count: Int) -> Bool {
+  if node.run.to != node.run.from + points.size or node.extents.size != axis_count { return false }
+  is_bounded = are_within(points, node.extents)
+
+  halves = node.halves else return is_bounded
+  middle = halves.left.run.to - node.run.from
+  is_bounded
+    and is_split(node.run, halves.value)
+    and bounds_points(halves.left, points[..middle], axis_count)
+    and bounds_points(halves.right, points[middle..], axis_count)
+}
+
+// The same, for the columns of all the points.
+spec fn bounds_columns(node: Node, columns: [List<Int>]) -> Bool {
+  if node.run.from > node.run.to or node.extents.size != columns.size { return false }
+  is_bounded = every axis, extent in node.extents {
+    node.run.to <= columns[axis].size and every slot in node.run.from..node.run.to {
+      extent.low <= columns[axis][slot] <= extent.high
+    }
+  }
+
+  halves = node.halves else return is_bounded
+  is_bounded
+    and is_split(node.run, halves.value)
+    and bounds_columns(halves.left, columns)
+    and bounds_columns(halves.right, columns)
+}
+
+proof fn columns_are_bounded(node: Node, points: [Point], columns: [List<Int>]) {
+  require node.run.from <= node.run.to <= points.size
+  require bounds_points(node, points[node.run.from..node.run.to], columns.size)
+  require every axis, column in columns {
+    column.size == points.size
+      and every slot, point in points { point.coordinates.get(axis) == column[slot] }
+  }
+
+  claim bounds_columns(node, columns)
+
+  if node.halves is some(halves) {
+    columns_are_bounded(halves.left, points, columns)
+    columns_are_bounded(halves.right, points, columns)
+  }
+}
