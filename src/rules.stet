@@ -6,8 +6,16 @@ pub spec fn is_observed(subject: Subject, time: Int) -> Bool {
   any period in subject.periods { period.from <= time <= period.through }
 }
 
+pub spec fn is_event_free(subject: Subject, time: Int) -> Bool {
+  every event in subject.events { event > time }
+}
+
+pub spec fn observed_events_at(subject: Subject, time: Int) -> Int {
+  if is_observed(subject, time) { subject.events.count(event => event == time) } else { 0 }
+}
+
 pub spec fn is_at_risk(subject: Subject, time: Int) -> Bool {
-  is_observed(subject, time) and every event in subject.events { event > time }
+  is_observed(subject, time) and is_event_free(subject, time)
 }
 
 pub spec fn is_match(subject: Subject, case: Subject, tolerances: [Tolerance]) -> Bool {
@@ -19,10 +27,14 @@ pub spec fn is_match(subject: Subject, case: Subject, tolerances: [Tolerance]) -
     }
 }
 
+pub spec fn has_forward_periods(subject: Subject) -> Bool {
+  every period in subject.periods { period.from <= period.through }
+}
+
 pub spec fn is_usable(subject: Subject, first: Subject, design: Design) -> Bool {
   subject.labels.size == first.labels.size
     and subject.measures.size == design.tolerances.size
-    and (every period in subject.periods { period.from <= period.through })
+    and has_forward_periods(subject)
     and every event in subject.events {
       is_observed(subject, event) or design.unobserved_events is :censor
     }

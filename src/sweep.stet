@@ -4,10 +4,10 @@
 import ./matching { Run }
 import ./odds { Odds, either }
 import ./tally { Tally }
-import ./timeline { Change }
+import ./timeline { Change, is_chronological, steps_through }
 
 pub type Sweep {
-  changes: List<Change>,
+  pub readonly changes: List<Change>,
   // The number of changes that have been applied.
   done: Size,
   // The total of each slot's steps so far.
@@ -19,9 +19,17 @@ pub type Sweep {
   recent_odds: Odds,
   settled_chances: List<F64>,
 }
+  claim is_chronological(@changes) and @done <= @changes.size
+  claim @at_risk.counts.size == @open_periods.size
+  claim every slot, open in @open_periods {
+    open == steps_of(@changes[..@done], slot) and @at_risk.counts[slot] == Int(open > 0)
+  }
 
-// The changes have to be in order of time.
 pub fn Sweep.new(take changes: List<Change>, slot_count: Size) -> Sweep {
+  proved require is_chronological(changes)
+  claim result.changes == old changes and result.at_risk.counts.size == slot_count
+  claim every time: Int { not result.is_past(time) }
+
   Sweep {
     changes,
     done: 0,
@@ -32,8 +40,15 @@ pub fn Sweep.new(take changes: List<Change>, slot_count: Size) -> Sweep {
   }
 }
 
-// Applies the changes up to and including `time`, which must never go backward.
+// Applies the changes up to and including `time`.
 pub fn Sweep.advance_to(edit self, time: Int) {
+  proved require not @is_past(time)
+  claim @changes == old @changes and @at_risk.counts.size == old @at_risk.counts.size
+  claim not @is_past(time)
+  claim every slot, count in @at_risk.counts {
+    count == Int(steps_through(@changes, slot, time) > 0)
+  }
+
   while @done < @changes.size and @changes[@done].time <= time {
     change = @changes[@done]
     @settle(change.slot)
@@ -42,6 +57,8 @@ pub fn Sweep.advance_to(edit self, time: Int) {
     @at_risk.add(change.slot, difference)
     @done += 1
   }
+
+  proof all_steps_are_done(@changes, @done, time)
 }
 
 // Records that each slot in these runs that's at risk has just had this chance of being drawn.
@@ -59,5 +76,20 @@ fn Sweep.settle(edit self, slot: Size) {
   recent = @recent_odds.collect(slot)
   if @at_risk.counts[slot] == 1 {
     @settled_chances[slot] = either(@settled_chances[slot], recent)
+  }
+}
+
+// Whether a change that's later than `time` has been applied.
+pub spec fn Sweep.is_past(self, time: Int) -> Bool { @done > 0 and @changes[@done - 1].time > time }
+
+spec fn steps_of(changes: [Change], slot: Int) -> Int {
+  changes.sum(change => if change.slot == slot { change.step } else { 0 })
+}
+
+proof fn all_steps_are_done(changes: [Change], done: Int, time: Int) {
+  require 0 <= done <= changes.size
+  require every at, change in changes { (change.time <= time) == (at < done) }
+  claim every slot: Int {
+    steps_through(changes, slot, time) == steps_of(changes[..done], slot)
   }
 }

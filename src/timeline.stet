@@ -1,6 +1,7 @@
 // Turns the subjects' histories into the two lists that a sweep through time follows.
 
-import ./study { Subject }
+import ./rules { has_forward_periods, is_at_risk, is_event_free, is_observed, observed_events_at }
+import ./study { Period, Subject }
 
 // An observed event, which needs controls.
 pub data Case { time: Int, subject: Size }
@@ -11,9 +12,51 @@ pub data Change { time: Int, slot: Size, step: Int }
 
 // Returns the cases in order of time, and then of subject.
 pub fn cases(subjects: [Subject]) -> List<Case> {
+  claim every i in 0..result.size {
+    every j in 0..i { result[j].time <= result[i].time }
+  }
+
+  claim every case in result {
+    case.subject < subjects.size and subjects[case.subject].events.has(case.time)
+  }
+
+  claim every position, subject in subjects {
+    every time: Int {
+      count_cases(result, position, time) == observed_events_at(subject, time)
+    }
+  }
+
   var all = List<Case>()
   for position, subject in subjects {
-    for time in subject.events {
+    invariant every case in all {
+      case.subject < position and subjects[case.subject].events.has(case.time)
+    }
+
+    invariant every each in 0..subjects.size {
+      every time: Int {
+        count_cases(all, each, time)
+          == if each < position { observed_events_at(subjects[each], time) } else { 0 }
+      }
+    }
+
+    spec before = all
+    for at, time in subject.events {
+      invariant every case in all {
+        case.subject <= position and subjects[case.subject].events.has(case.time)
+      }
+
+      invariant every each in 0..subjects.size {
+        every when: Int {
+          count_cases(all, each, when)
+            == count_cases(before, each, when)
+              + if each == position and is_observed(subject, when) {
+                subject.events[..at].count(event => event == when)
+              } else {
+                0
+              }
+        }
+      }
+
       if subject.is_observed_at(time) { all.push(Case { time, subject: position }) }
     }
   }
@@ -24,15 +67,57 @@ pub fn cases(subjects: [Subject]) -> List<Case> {
 
 // Returns the changes in order of time. `order` has the subject in each slot.
 pub fn changes(subjects: [Subject], order: [Size]) -> List<Change> {
+  proved require every position in order {
+    position < subjects.size and has_forward_periods(subjects[position])
+  }
+
+  claim is_chronological(result)
+  claim every slot, position in order {
+    every time: Int {
+      (steps_through(result, slot, time) > 0) == is_at_risk(subjects[position], time)
+    }
+  }
+
   var all = List<Change>()
-  for slot, position in order { add_changes(edit all, subjects[position], slot) }
+  for slot, position in order {
+    invariant every each in 0..order.size {
+      every time: Int {
+        steps_through(all, each, time)
+          == if each < slot { periods_at_risk(subjects[order[each]], time) } else { 0 }
+      }
+    }
+
+    add_changes(edit all, subjects[position], slot)
+  }
+
   all.sort_by_int(change => change.time)
   all
 }
 
 fn add_changes(edit all: List<Change>, subject: Subject, slot: Size) {
+  proved require has_forward_periods(subject)
+  claim every each: Int {
+    every time: Int {
+      steps_through(all, each, time)
+        == steps_through(old all, each, time)
+          + if each == slot { periods_at_risk(subject, time) } else { 0 }
+    }
+  }
+
   first_event = subject.events.min()
-  for period in subject.periods {
+  for at, period in subject.periods {
+    invariant every each: Int {
+      every time: Int {
+        steps_through(all, each, time)
+          == steps_through(old all, each, time)
+            + if each == slot and is_event_free(subject, time) {
+              count_covering(subject.periods[..at], time)
+            } else {
+              0
+            }
+      }
+    }
+
     var through = period.through
     if first_event is some(event) {
       if event <= period.from { continue }
@@ -44,4 +129,28 @@ fn add_changes(edit all: List<Change>, subject: Subject, slot: Size) {
     // A period that lasts through the latest possible time never ends.
     if through < Int.max_value() { all.push(Change { time: through + 1, slot, step: -1 }) }
   }
+}
+
+// The claims above are written in these terms.
+
+pub spec fn count_cases(all: [Case], subject: Int, time: Int) -> Int {
+  all.count(case => case.subject == subject and case.time == time)
+}
+
+pub spec fn is_chronological(all: [Change]) -> Bool {
+  every i in 0..all.size {
+    every j in 0..i { all[j].time <= all[i].time }
+  }
+}
+
+pub spec fn steps_through(all: [Change], slot: Int, time: Int) -> Int {
+  all.sum(change => if change.slot == slot and change.time <= time { change.step } else { 0 })
+}
+
+spec fn count_covering(periods: [Period], time: Int) -> Int {
+  periods.count(period => period.from <= time <= period.through)
+}
+
+spec fn periods_at_risk(subject: Subject, time: Int) -> Int {
+  if is_event_free(subject, time) { count_covering(subject.periods, time) } else { 0 }
 }

@@ -1,5 +1,3 @@
-import ./study { Period }
-
 fn period(from: Int, through: Int) -> Period { Period { from, through } }
 
 // Returns the times from 0 to 12 at which the subject's changes put it at risk.
