@@ -3,12 +3,15 @@
 
 pub module
 
+part src/riskset_proofs
+
 import random
-import ./src/matching { Index }
-import ./src/pool { Pool }
+import ./src/matching { Index, is_ordering }
+import ./src/pool { Pool, is_member }
+import ./src/rules { is_at_risk, is_match, is_usable, observed_events_at }
 import ./src/study
 import ./src/sweep { Sweep }
-import ./src/timeline
+import ./src/timeline { Case, count_cases }
 
 pub type Period = study.Period
 pub type Subject = study.Subject
@@ -49,53 +52,199 @@ pub data Sample {
 
 // Draws controls for every observed event. The same arguments always give the same sample.
 pub fn sample(subjects: [Subject], design: Design, seed: Int) -> Sample fails InvalidSubject {
+  claim succeeds == every subject in subjects { is_usable(subject, subjects[0], design) }
+  claim if succeeds {
+    has_a_set_for_each_event(result.sets, subjects)
+      and every set in result.sets { follows_the_rules(set, subjects, design) }
+  }
+
+  // No history is examined in vain, and none that's needed is left out.
+  claim if succeeds {
+    lists_everyone_once(result.chosen, result.sets, subjects.size)
+  }
+
   study.validate(subjects, design)
 
   index = Index.new(subjects, design.tolerances)
+  proof ordering_is_complete(index.order, subjects.size)
   slot_of = inverse(index.order)
+  cases = timeline.cases(subjects)
 
   var sweep = Sweep.new(timeline.changes(subjects, index.order), subjects.size)
   var rng = random.new(seed), sets = List<MatchedSet>()
-  for case in timeline.cases(subjects) {
+  spec changes = sweep.changes
+  for at, case in cases {
+    invariant sweep.changes == changes and sweep.at_risk.counts.size == subjects.size
+    invariant at == cases.size or not sweep.is_past(cases[at].time)
+    invariant sets.size == at
+      and every i, set in sets { set.case == cases[i].subject and set.time == cases[i].time }
+    invariant every set in sets { follows_the_rules(set, subjects, design) }
+
     // The case's own event has ended its risk by now, so it isn't among its candidates.
     sweep.advance_to(case.time)
     pool = Pool.new(index.matches(slot_of[case.subject]), sweep.at_risk)
     slots = pool.draw(edit rng, min(design.controls_per_case, pool.size), sweep.at_risk)
+    prove every slot, subject in index.order {
+      is_member(pool.runs, sweep.at_risk.counts, slot)
+        == is_candidate(subjects, design, case, subject)
+    }
+
+    proof counts_agree(
+      index.order,
+      subjects.size,
+      slot => is_member(pool.runs, sweep.at_risk.counts, slot),
+      subject => is_candidate(subjects, design, case, subject),
+    )
+    controls = subjects_in(slots, index.order)
+    prove every control in controls { is_candidate(subjects, design, case, control) }
+    set = matched_set(case, controls, pool.size, design)
+    proof none_is_left_out(
+      set.controls,
+      subjects.size,
+      subject => is_candidate(subjects, design, case, subject),
+    )
+    prove follows_the_rules(set, subjects, design)
+    sets.push(set)
     if pool.size > 0 {
       sweep.record_draw(pool.runs, F64(slots.size) / F64(pool.size))
     }
-
-    sets.push(MatchedSet {
-      time: case.time,
-      case: case.subject,
-      controls: slots.map(slot => index.order[slot]).sorted(),
-      candidates: pool.size,
-      is_short: pool.size < design.controls_per_case,
-    })
   }
 
+  proof sets_are_the_cases(sets, cases)
   chance_in = sweep.finish()
   var chances = slot_of.map(slot => chance_in[slot])
   for set in sets { chances[set.case] = 1.0 }
   Sample { chosen: chosen_in(sets, chances), sets, chances }
 }
 
+fn matched_set(
+  case: Case,
+  take controls: List<Size>,
+  candidates: Size,
+  design: Design,
+) -> MatchedSet {
+  is_short = candidates < design.controls_per_case
+  MatchedSet { time: case.time, case: case.subject, controls, candidates, is_short }
+}
+
+// Returns the subjects in these slots, in order of position.
+fn subjects_in(slots: [Size], order: [Size]) -> List<Size> {
+  proved require are_different(slots) and are_different(order)
+  claim result.size == slots.size and is_ascending(result)
+  claim every subject in result {
+    any slot in slots { slot < order.size and order[slot] == subject }
+  }
+
+  slots.map(slot => order[slot]).sorted()
+}
+
 fn chosen_in(sets: [MatchedSet], chances: [F64]) -> List<Chosen> {
+  claim lists_everyone_once(result, sets, chances.size)
+
   var is_chosen = List.filled(chances.size, false), chosen = List<Chosen>()
-  for set in sets {
+  for at, set in sets {
+    invariant every subject, flag in is_chosen { flag == is_in_a_set(sets[..at], subject) }
+
     is_chosen[set.case] = true
-    for control in set.controls { is_chosen[control] = true }
+    for done, control in set.controls {
+      invariant every subject, flag in is_chosen {
+        flag
+          == (is_in_a_set(sets[..at], subject)
+            or subject == set.case
+            or any each in set.controls[..done] { each == subject })
+      }
+
+      is_chosen[control] = true
+    }
   }
 
   for subject, chance in chances {
+    invariant lists_everyone_once(chosen, sets, subject)
+
     if is_chosen[subject] { chosen.push(Chosen { subject, weight: 1.0 / chance }) }
   }
 
   chosen
 }
 
-fn inverse(permutation: [Size]) -> List<Size> {
-  var positions = List.filled(permutation.size, Size(0))
-  for position, value in permutation { positions[value] = position }
-  positions
+// Returns the slot of each subject.
+fn inverse(order: [Size]) -> List<Size> {
+  proved require are_different(order)
+  claim result.size == order.size
+    and every slot, subject in order { subject < result.size and result[subject] == slot }
+
+  var slots = List.filled(order.size, Size(0))
+  for slot, subject in order {
+    invariant every done in 0..slot { order[done] < slots.size and slots[order[done]] == done }
+
+    slots[subject] = slot
+  }
+
+  slots
+}
+
+// What `sample` promises.
+
+spec fn is_candidate(subjects: [Subject], design: Design, case: Case, subject: Int) -> Bool {
+  0 <= subject < subjects.size
+    and case.subject < subjects.size
+    and is_at_risk(subjects[subject], case.time)
+    and is_match(subjects[subject], subjects[case.subject], design.tolerances)
+}
+
+spec fn follows_the_rules(set: MatchedSet, subjects: [Subject], design: Design) -> Bool {
+  case = Case { time: set.time, subject: set.case }
+  set.case < subjects.size
+    and (every control in set.controls { is_candidate(subjects, design, case, control) })
+    and is_ascending(set.controls)
+    and not set.controls.has(set.case)
+    and set.candidates == range_list(0, subjects.size)
+      .count(subject => is_candidate(subjects, design, case, subject))
+    and set.controls.size == min(set.candidates, design.controls_per_case)
+    and set.is_short == (set.candidates < design.controls_per_case)
+    and if set.is_short {
+      every subject in 0..subjects.size {
+        if is_candidate(subjects, design, case, subject) {
+          any control in set.controls { control == subject }
+        }
+      }
+    }
+}
+
+spec fn has_a_set_for_each_event(sets: [MatchedSet], subjects: [Subject]) -> Bool {
+  every position, subject in subjects {
+    every time: Int {
+      count_sets(sets, position, time) == observed_events_at(subject, time)
+    }
+  }
+}
+
+spec fn count_sets(sets: [MatchedSet], case: Int, time: Int) -> Int {
+  sets.count(set => set.case == case and set.time == time)
+}
+
+spec fn is_in_a_set(sets: [MatchedSet], subject: Int) -> Bool {
+  any set in sets {
+    set.case == subject or any control in set.controls { control == subject }
+  }
+}
+
+spec fn lists_everyone_once(chosen: [Chosen], sets: [MatchedSet], subject_count: Int) -> Bool {
+  (every i in 0..chosen.size {
+    every j in 0..i { chosen[j].subject < chosen[i].subject }
+  })
+    and (every each in chosen {
+      each.subject < subject_count and is_in_a_set(sets, each.subject)
+    })
+    and every subject in 0..subject_count {
+      if is_in_a_set(sets, subject) {
+        any each in chosen { each.subject == subject }
+      }
+    }
+}
+
+spec fn is_ascending(numbers: [Size]) -> Bool {
+  every i in 0..numbers.size {
+    every j in 0..i { numbers[j] < numbers[i] }
+  }
 }
