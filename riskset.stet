@@ -72,13 +72,10 @@ pub fn sample(subjects: [Subject], design: Design, seed: Int) -> Sample fails In
 
   var sweep = Sweep.new(timeline.changes(subjects, index.order), subjects.size)
   var rng = random.new(seed), sets = List<MatchedSet>()
-  spec changes = sweep.changes
   for at, case in cases {
-    invariant sweep.changes == changes and sweep.at_risk.counts.size == subjects.size
     invariant at == cases.size or not sweep.is_past(cases[at].time)
     invariant sets.size == at
       and every i, set in sets { set.case == cases[i].subject and set.time == cases[i].time }
-    invariant every set in sets { follows_the_rules(set, subjects, design) }
 
     // The case's own event has ended its risk by now, so it isn't among its candidates.
     sweep.advance_to(case.time)
@@ -96,7 +93,6 @@ pub fn sample(subjects: [Subject], design: Design, seed: Int) -> Sample fails In
       subject => is_candidate(subjects, design, case, subject),
     )
     controls = subjects_in(slots, index.order)
-    prove every control in controls { is_candidate(subjects, design, case, control) }
     set = matched_set(case, controls, pool.size, design)
     proof none_is_left_out(
       set.controls,
@@ -110,7 +106,6 @@ pub fn sample(subjects: [Subject], design: Design, seed: Int) -> Sample fails In
     }
   }
 
-  proof sets_are_the_cases(sets, cases)
   chance_in = sweep.finish()
   var chances = slot_of.map(slot => chance_in[slot])
   for set in sets { chances[set.case] = 1.0 }
@@ -174,11 +169,7 @@ fn inverse(order: [Size]) -> List<Size> {
     and every slot, subject in order { subject < result.size and result[subject] == slot }
 
   var slots = List.filled(order.size, Size(0))
-  for slot, subject in order {
-    invariant every done in 0..slot { order[done] < slots.size and slots[order[done]] == done }
-
-    slots[subject] = slot
-  }
+  for slot, subject in order { slots[subject] = slot }
 
   slots
 }

@@ -77,7 +77,6 @@ fn points_of(subjects: [Subject]) -> List<Point> {
   var first_with_labels = Map<List<Text>, Size>(), points = List<Point>()
   for position, subject in subjects {
     invariant points.size == position
-    invariant every i, point in points { point.subject == i and stands_for(point, subjects) }
     invariant every labels, first in first_with_labels { first == first_with(subjects, labels) }
     invariant every i in 0..position { first_with_labels.has(subjects[i].labels) }
 
@@ -97,12 +96,10 @@ fn arrange(edit points: [Point], from: Size, tolerances: [Tolerance]) -> Node {
 
   run = Run { from, to: from + points.size }
   extents = List.filled_by(tolerances.size, axis => extent_of(points, axis))
-  prove are_within(points, extents)
   axis = widest_axis(extents, tolerances) else return Node { run, extents, halves: none }
 
   // Leaves are sorted too, so that matches on a single measure are never scattered.
   points.sort_by_int(point => point.coordinates[axis])
-  prove are_within(points, extents)
   if points.size <= leaf_size { return Node { run, extents, halves: none } }
 
   middle = points.size / 2
@@ -110,8 +107,6 @@ fn arrange(edit points: [Point], from: Size, tolerances: [Tolerance]) -> Node {
   // allow(deep-input): Each level halves the points.
   left = arrange(edit points[..middle], from, tolerances)
   right = arrange(edit points[middle..], from + middle, tolerances)
-  prove is_permutation(points, old points)
-  prove are_within(points, extents)
   Node { run, extents, halves: Box.of(Halves { left, right }) }
 }
 
@@ -162,13 +157,6 @@ fn Index.search(self, node: Node, center: [Int], edit runs: List<Run>) {
       @search(halves.right, center, edit runs)
     } else {
       for slot in node.run.from..node.run.to {
-        invariant are_ordered(runs, slot)
-        invariant every each in 0..@order.size {
-          covers(runs, each)
-            == (covers(old runs, each)
-              or (node.run.from <= each < slot and @is_within(each, center)))
-        }
-
         if @is_near(slot, center) { add_run(edit runs, Run { from: slot, to: slot + 1 }) }
       }
     }

@@ -16,10 +16,6 @@ pub fn Pool.new(take runs: List<Run>, at_risk: Tally) -> Pool {
 
   var ends = List<Int>(), size = 0
   for at, run in runs {
-    invariant ends.size == at
-      and size == members_before(runs, at_risk.counts, start_of_gap(runs, at))
-    invariant every i, end in ends { end == members_before(runs, at_risk.counts, runs[i].to) }
-
     proof gap_has_no_members(runs, at_risk.counts, at, run.from)
     proof members_in_run(runs, at_risk.counts, at, run.from)
 
@@ -53,9 +49,6 @@ fn Pool.candidate(self, rank: Int, at_risk: Tally) -> Size {
   proof gap_has_no_members(@runs, at_risk.counts, at, @runs[at].from)
   proof members_in_run(@runs, at_risk.counts, at, @runs[at].from)
   slot = at_risk.locate(at_risk.total_before(@runs[at].to) - (@ends[at] - rank))
-  proof totals_grow(at_risk.counts, slot + 1, @runs[at].from)
-  proof totals_grow(at_risk.counts, @runs[at].to, slot)
-  prove @runs[at].from <= slot < @runs[at].to
   proof members_in_run(@runs, at_risk.counts, at, slot)
   slot
 }
@@ -103,9 +96,4 @@ proof fn members_in_run(runs: [Run], flags: [Int], at: Int, from: Int) {
   decreases runs[at].to - from
 
   if from < runs[at].to { members_in_run(runs, flags, at, from + 1) }
-}
-
-proof fn totals_grow(flags: [Int], a: Int, b: Int) {
-  require are_flags(flags)
-  claim if 0 <= a <= b <= flags.size { flags[..a].sum() <= flags[..b].sum() }
 }

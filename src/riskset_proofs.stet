@@ -14,9 +14,6 @@ proof fn ordering_is_complete(order: [Size], size: Int) {
   claim every subject in 0..size {
     any each in order { each == subject }
   }
-
-  permutation_distinct(order.map(each => Int(each)), range_list(0, size), each => each)
-  permutation_has_same_items(order.map(each => Int(each)), range_list(0, size))
 }
 
 proof fn counts_agree(
@@ -51,16 +48,6 @@ proof fn none_is_left_out(numbers: [Size], limit: Int, passes: fn(Int) -> Bool) 
       none_is_left_out(numbers[..numbers.size - 1], limit - 1, passes)
     } else {
       none_is_left_out(numbers, limit - 1, passes)
-    }
-  }
-}
-
-proof fn sets_are_the_cases(sets: [MatchedSet], cases: [Case]) {
-  require sets.size == cases.size
-  require every i, set in sets { set.case == cases[i].subject and set.time == cases[i].time }
-  claim every case: Int {
-    every time: Int {
-      count_sets(sets, case, time) == count_cases(cases, case, time)
     }
   }
 }

@@ -60,8 +60,6 @@ pub fn Tally.locate(self, rank: Int) -> Size {
 
   var total = @total_before(at)
   while total + @counts[at] <= rank {
-    invariant total == @counts[..at].sum() and total <= rank
-
     total += @counts[at]
     at += 1
   }

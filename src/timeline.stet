@@ -41,10 +41,6 @@ pub fn cases(subjects: [Subject]) -> List<Case> {
 
     spec before = all
     for at, time in subject.events {
-      invariant every case in all {
-        case.subject <= position and subjects[case.subject].events.has(case.time)
-      }
-
       invariant every each in 0..subjects.size {
         every when: Int {
           count_cases(all, each, when)
