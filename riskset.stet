@@ -7,7 +7,7 @@ part src/riskset_proofs
 
 import random
 import ./src/matching { Index, is_ordering }
-import ./src/pool { Pool, is_member }
+import ./src/pool { Pool, is_member, members_before }
 import ./src/rules { is_at_risk, is_match, is_usable, observed_events_at }
 import ./src/study
 import ./src/sweep { Sweep }
@@ -53,6 +53,8 @@ pub data Sample {
 // Draws controls for every observed event. The same arguments always give the same sample.
 pub fn sample(subjects: [Subject], design: Design, seed: Int) -> Sample fails InvalidSubject {
   claim succeeds == every subject in subjects { is_usable(subject, subjects[0], design) }
+
+  // Every observed event has one set, with the right number of controls, and they all qualify.
   claim if succeeds {
     has_a_set_for_each_event(result.sets, subjects)
       and every set in result.sets { follows_the_rules(set, subjects, design) }
@@ -80,26 +82,21 @@ pub fn sample(subjects: [Subject], design: Design, seed: Int) -> Sample fails In
     // The case's own event has ended its risk by now, so it isn't among its candidates.
     sweep.advance_to(case.time)
     pool = Pool.new(index.matches(slot_of[case.subject]), sweep.at_risk)
+    proof pool_has_the_candidates(pool, sweep.at_risk.counts, index.order, subjects, design, case)
+
     slots = pool.draw(edit rng, min(design.controls_per_case, pool.size), sweep.at_risk)
-    prove every slot, subject in index.order {
-      is_member(pool.runs, sweep.at_risk.counts, slot)
-        == is_candidate(subjects, design, case, subject)
+    set = MatchedSet {
+      time: case.time,
+      case: case.subject,
+      controls: subjects_in(slots, index.order),
+      candidates: pool.size,
+      is_short: pool.size < design.controls_per_case,
     }
 
-    proof counts_agree(
-      index.order,
-      subjects.size,
-      slot => is_member(pool.runs, sweep.at_risk.counts, slot),
-      subject => is_candidate(subjects, design, case, subject),
-    )
-    controls = subjects_in(slots, index.order)
-    set = matched_set(case, controls, pool.size, design)
-    proof none_is_left_out(
-      set.controls,
-      subjects.size,
-      subject => is_candidate(subjects, design, case, subject),
-    )
-    prove follows_the_rules(set, subjects, design)
+    prove follows_the_rules(set, subjects, design) by {
+      no_candidate_is_left_out(set.controls, subjects, design, case)
+    }
+
     sets.push(set)
     if pool.size > 0 {
       sweep.record_draw(pool.runs, F64(slots.size) / F64(pool.size))
@@ -110,16 +107,6 @@ pub fn sample(subjects: [Subject], design: Design, seed: Int) -> Sample fails In
   var chances = slot_of.map(slot => chance_in[slot])
   for set in sets { chances[set.case] = 1.0 }
   Sample { chosen: chosen_in(sets, chances), sets, chances }
-}
-
-fn matched_set(
-  case: Case,
-  take controls: List<Size>,
-  candidates: Size,
-  design: Design,
-) -> MatchedSet {
-  is_short = candidates < design.controls_per_case
-  MatchedSet { time: case.time, case: case.subject, controls, candidates, is_short }
 }
 
 // Returns the subjects in these slots, in order of position.
@@ -189,17 +176,27 @@ spec fn follows_the_rules(set: MatchedSet, subjects: [Subject], design: Design) 
     and (every control in set.controls { is_candidate(subjects, design, case, control) })
     and is_ascending(set.controls)
     and not set.controls.has(set.case)
-    and set.candidates == range_list(0, subjects.size)
-      .count(subject => is_candidate(subjects, design, case, subject))
+    and set.candidates == count_candidates(subjects, design, case)
     and set.controls.size == min(set.candidates, design.controls_per_case)
     and set.is_short == (set.candidates < design.controls_per_case)
-    and if set.is_short {
-      every subject in 0..subjects.size {
-        if is_candidate(subjects, design, case, subject) {
-          any control in set.controls { control == subject }
-        }
-      }
+    and if set.is_short { has_every_candidate(set.controls, subjects, design, case) }
+}
+
+spec fn count_candidates(subjects: [Subject], design: Design, case: Case) -> Int {
+  range_list(0, subjects.size).count(subject => is_candidate(subjects, design, case, subject))
+}
+
+spec fn has_every_candidate(
+  controls: [Size],
+  subjects: [Subject],
+  design: Design,
+  case: Case,
+) -> Bool {
+  every subject in 0..subjects.size {
+    if is_candidate(subjects, design, case, subject) {
+      any control in controls { control == subject }
     }
+  }
 }
 
 spec fn has_a_set_for_each_event(sets: [MatchedSet], subjects: [Subject]) -> Bool {

@@ -16,6 +16,48 @@ proof fn ordering_is_complete(order: [Size], size: Int) {
   }
 }
 
+proof fn pool_has_the_candidates(
+  pool: Pool,
+  flags: [Int],
+  order: [Size],
+  subjects: [Subject],
+  design: Design,
+  case: Case,
+) {
+  require is_ordering(order, subjects.size)
+  require every slot, subject in order {
+    is_member(pool.runs, flags, slot) == is_candidate(subjects, design, case, subject)
+  }
+
+  claim members_before(pool.runs, flags, subjects.size) == count_candidates(subjects, design, case)
+
+  counts_agree(
+    order,
+    subjects.size,
+    slot => is_member(pool.runs, flags, slot),
+    subject => is_candidate(subjects, design, case, subject),
+  )
+}
+
+proof fn no_candidate_is_left_out(
+  controls: [Size],
+  subjects: [Subject],
+  design: Design,
+  case: Case,
+) {
+  require is_ascending(controls)
+  require every control in controls { is_candidate(subjects, design, case, control) }
+  claim if controls.size == count_candidates(subjects, design, case) {
+    has_every_candidate(controls, subjects, design, case)
+  }
+
+  none_is_left_out(
+    controls,
+    subjects.size,
+    subject => is_candidate(subjects, design, case, subject),
+  )
+}
+
 proof fn counts_agree(
   order: [Size],
   size: Int,
