@@ -13,3 +13,10 @@
 5. The draw is fair, and a subject's reported chance is its real chance of being chosen.
 6. The histories that I'm told to examine are exactly those in the sets.
 7. The same input and seed give the same sample.
+
+## Other rules
+- An event time that's listed twice for one subject is two events, and gets two sets.
+- Sets at the same time are in order of their cases' positions. Controls and chosen subjects are in order of position too.
+- A case's chance is 1 even if it has no controls, and its history is still listed.
+- A subject's traits don't change over time.
+- Reordering the subjects can change which controls a seed draws, but not anyone's chance, apart from rounding.
