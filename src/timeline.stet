@@ -32,6 +32,7 @@ pub fn cases(subjects: [Subject]) -> List<Case> {
       case.subject < position and subjects[case.subject].events.has(case.time)
     }
 
+    // The subjects so far have all of their cases, and the rest have none.
     invariant every each in 0..subjects.size {
       every time: Int {
         count_cases(all, each, time)
