@@ -50,7 +50,21 @@ test "every subject needs the same traits" {
   }
 }
 
-test "a refusal says which subject to look at" {
-  problem = InvalidSubject { subject: 7, reason: :unobserved_event(12) }
-  expect "{problem}" == "subject 7 has an event at 12, when it wasn't under observation"
+test "of several subjects with problems, the first is named" {
+  reversed = Subject { periods: [Period { from: 4, through: 3 }] }
+  subjects = [sound, reversed, Subject { ..sound, labels: ["north"] }, reversed]
+  expect validate(subjects, design) fails InvalidSubject { subject: 1, .. }
+}
+
+fn message(subject: Size, reason: Reason) -> Text { "{InvalidSubject { subject, reason }}" }
+
+test "a refusal says which subject to look at, and what's wrong with it" {
+  expect message(7, :unobserved_event(12))
+    == "subject 7 has an event at 12, when it wasn't under observation"
+  expect message(0, :reversed_period(Period { from: 9, through: -4 }))
+    == "subject 0 has a period that ends at -4, before it starts at 9"
+  expect message(3, :wrong_label_count)
+    == "subject 3 has a different number of labels from the first subject"
+  expect message(5, :wrong_measure_count)
+    == "subject 5 has a different number of measures from the design's tolerances"
 }
