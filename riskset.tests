@@ -34,6 +34,13 @@ test "a repeat failure gets a set, but its subject isn't a control in between" {
   expect everyone(subjects) == [[1, 2], [2], [2]]
 }
 
+test "an event that's listed twice gets two sets, and gives its candidates two chances" {
+  subjects = [observed(0, 9, [3, 3]), observed(0, 9), observed(0, 9)]
+  drawn = sample(subjects, Design { controls_per_case: 1 }, 1)
+  expect drawn.sets.map(set => set.time) == [3, 3]
+  expect drawn.chances == [1.0, 0.75, 0.75]
+}
+
 test "a censored event gets no set, and still ends its subject's risk" {
   subjects = [observed(0, 9, [5]), observed(3, 9, [1]), observed(0, 6, [8])]
   design = Design { controls_per_case: 9, unobserved_events: :censor }

@@ -1,5 +1,5 @@
-// Samples from a million subjects under several designs, and checks some of the sets by brute
-// force.
+// Samples from a million subjects under several designs, and checks some of the sets and chances
+// by brute force.
 
 import random
 import riskset { Design, MatchedSet, Period, Subject, Tolerance }
@@ -38,6 +38,18 @@ fn is_right(set: MatchedSet, subjects: [Subject], design: Design) -> Bool {
     and set.controls.all(control => is_candidate(subjects[control], case, set.time, design))
 }
 
+fn true_chance(position: Size, sets: [MatchedSet], subjects: [Subject], design: Design) -> F64 {
+  var missed = 1.0
+  for set in sets {
+    if set.case == position { return 1.0 }
+    if is_candidate(subjects[position], subjects[set.case], set.time, design) {
+      missed *= 1.0 - F64(set.controls.size) / F64(set.candidates)
+    }
+  }
+
+  1.0 - missed
+}
+
 fn try_design(label_values: Int, tolerances: [Tolerance]) {
   subjects = population(label_values, tolerances.size)
   design = Design { controls_per_case: 5, tolerances }
@@ -50,6 +62,14 @@ fn try_design(label_values: Int, tolerances: [Tolerance]) {
 
   for at in 0..sample.sets.size by 5000 {
     if not is_right(sample.sets[at], subjects, design) { panic("set {at} is wrong") }
+  }
+
+  for position in 0..subject_count by 20_000 {
+    (chance, expected) =
+      (sample.chances[position], true_chance(position, sample.sets, subjects, design))
+    if not chance.is_near(expected, 1e-10) {
+      panic("subject {position} has {chance}, not {expected}")
+    }
   }
 
   // The weights of those chosen should add up to about the number that could have been.

@@ -101,6 +101,40 @@ test "studies that need deep trees agree with the model" {
   expect_agreement(subjects, design, 1)
 }
 
+// Nearly everyone is at risk and matches, so the pools are huge and the chances are tiny.
+test "studies with tens of thousands of candidates for a case agree with the model" {
+  set_time_limit(120s)
+  var rng = random.new(1)
+  subjects = List.filled_by(80_000, position => Subject {
+    periods: [Period { from: rng.below(11), through: 10 + rng.below(200) }],
+    events: if position % 8000 == 0 { [10 + position / 8000] } else { [] },
+    measures: [rng.below(100)],
+  })
+
+  design = Design { controls_per_case: each(1, 1500), tolerances: [90], unobserved_events: :censor }
+  expect candidates(subjects, design, 0, 10).size > 70_000
+  expect_agreement(subjects, design, 1)
+}
+
+test "a subject that's a candidate thousands of times agrees with the model" {
+  always = Subject { periods: [Period { from: 0, through: 9999 }] }
+  subjects =
+    List.filled(300, always) + [Subject { ..always, events: List.filled_by(2000, i => i / 2) }]
+  expect_agreement(subjects, Design { controls_per_case: 1 }, 1)
+}
+
+test "reordering the subjects doesn't change anyone's chance" (seed: u32, size: u8) {
+  var rng = random.new(seed)
+  (subjects, design) = random_study(edit rng, Size(size))
+  var order = List.filled_by(subjects.size, position => position)
+  rng.shuffle(edit order)
+
+  chances = riskset.sample(subjects, design, 1).chances
+  for at, chance in riskset.sample(order.map(position => subjects[position]), design, 2).chances {
+    expect chance.is_near(chances[order[at]], 1e-12)
+  }
+}
+
 // This uses no formula for the chances, so it would catch one that the model gets wrong too.
 test "over many seeds, each subject is chosen as often as its chance says" {
   var rng = random.new(each(0..3))
