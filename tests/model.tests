@@ -136,23 +136,43 @@ test "reordering the subjects doesn't change anyone's chance" (seed: u32, size: 
 }
 
 // This uses no formula for the chances, so it would catch one that the model gets wrong too.
-test "over many seeds, each subject is chosen as often as its chance says" {
-  var rng = random.new(each(0..3))
-  (subjects, design) = random_study(edit rng, 60)
-  one_each = Design { ..design, controls_per_case: 1 }
+fn expect_true_chances(subjects: [Subject], design: Design) {
   rounds = 1000
-
   var times_chosen = List.filled(subjects.size, 0)
   for seed in 0..rounds {
-    for chosen in riskset.sample(subjects, one_each, seed).chosen {
+    for chosen in riskset.sample(subjects, design, seed).chosen {
       times_chosen[chosen.subject] += 1
     }
   }
 
-  chances = riskset.sample(subjects, one_each, 0).chances
+  chances = riskset.sample(subjects, design, 0).chances
   expect chances.count(chance => 0.0 < chance < 1.0) >= 5
   for position, chance in chances {
     deviation = (F64(rounds) * chance * (1.0 - chance)).sqrt()
     expect (F64(times_chosen[position]) - F64(rounds) * chance).abs() <= 4.0 * deviation
   }
+}
+
+test "over many seeds, each subject is chosen as often as its chance says" {
+  var rng = random.new(each(0..3))
+  (subjects, design) = random_study(edit rng, 60)
+  expect_true_chances(subjects, Design { ..design, controls_per_case: 1 })
+}
+
+// The pools overlap, and range from a few subjects to dozens, so short and full sets are mixed.
+test "with several controls per case, each subject is chosen as often as its chance says" {
+  var rng = random.new(1)
+  subjects = List.filled_by(90, position => {
+    is_case = position < 8
+    through = 10 + if is_case { 3 * position } else { rng.below(30) }
+    Subject {
+      periods: [Period { from: rng.below(10), through }],
+      events: if is_case { [through] } else { [] },
+      labels: [if position % 30 == 0 { "rare" } else { "common" }],
+      measures: [rng.below(20), rng.below(20)],
+    }
+  })
+
+  design = Design { controls_per_case: each(2, 3, 5, 9), tolerances: [12, 12] }
+  expect_true_chances(subjects, design)
 }
