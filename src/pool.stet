@@ -29,7 +29,7 @@ pub fn Pool.new(take runs: List<Run>, at_risk: Tally) -> Pool {
 
 // Returns the slots of `count` different candidates.
 pub fn Pool.draw(self, edit rng: Rng, count: Size, at_risk: Tally) -> List<Size> {
-  proved require @is_for(at_risk.counts)
+  proved require @is_for(at_risk.counts) and count <= @size
   claim result.size == count
   claim every slot in result { is_member(@runs, at_risk.counts, slot) }
   claim every i in 0..count {

@@ -21,12 +21,14 @@ pub type Sweep {
 }
   claim is_chronological(@changes) and @done <= @changes.size
   claim @at_risk.counts.size == @open_periods.size
+  claim every change in @changes { change.slot < @open_periods.size }
+  claim every open in @open_periods { -@done <= open <= @done }
   claim every slot, open in @open_periods {
     open == steps_of(@changes[..@done], slot) and @at_risk.counts[slot] == Int(open > 0)
   }
 
 pub fn Sweep.new(take changes: List<Change>, slot_count: Size) -> Sweep {
-  proved require is_chronological(changes)
+  proved require is_chronological(changes) and every change in changes { change.slot < slot_count }
   claim result.changes == old changes and result.at_risk.counts.size == slot_count
   claim every time: Int { not result.is_past(time) }
 

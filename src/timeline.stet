@@ -8,7 +8,8 @@ pub data Case { time: Int, subject: Size }
 
 // At `time`, the subject in `slot` begins (a step of 1) or has ended (-1) a stretch at risk. Since
 // periods may overlap, it's at risk whenever its steps so far add up to more than 0.
-pub data Change { time: Int, slot: Size, step: Int }
+pub data Change { time: Int, slot: Size, step: Step }
+type Step = Int where -1 <= it <= 1
 
 // Returns the cases in order of time, and then of subject.
 pub fn cases(subjects: [Subject]) -> List<Case> {
@@ -68,7 +69,7 @@ pub fn changes(subjects: [Subject], order: [Size]) -> List<Change> {
     position < subjects.size and has_forward_periods(subjects[position])
   }
 
-  claim is_chronological(result)
+  claim is_chronological(result) and every change in result { change.slot < order.size }
   claim every slot, position in order {
     every time: Int {
       (steps_through(result, slot, time) > 0) == is_at_risk(subjects[position], time)
