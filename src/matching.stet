@@ -3,6 +3,8 @@
 // The subjects are lined up in the order of a k-d tree's leaves, where a subject's place is called
 // its slot. Similar subjects end up side by side, so a case's matches are a few runs of slots.
 
+must not panic
+
 part matching_proofs
 
 import ./rules { is_match }
@@ -32,8 +34,20 @@ data Point { subject: Size, coordinates: List<Int> }
 
 // `extents` bounds the coordinates of the points in `run`, on each axis.
 type Node { run: Run, extents: List<Extent>, halves: Box<Halves>? }
+  // This limits the depth of a search.
+  where if halves is some(both) {
+    both.left.run.is_half_of(run) and both.right.run.is_half_of(run)
+  }
+
 data Halves { left: Node, right: Node }
 data Extent { low: Int, high: Int }
+
+fn Run.size(self) -> Int { @to - @from }
+
+// Rounding up is allowed, since the whole may have an odd size.
+fn Run.is_half_of(self, whole: Run) -> Bool {
+  whole.size() > leaf_size and 0 <= @size() <= (whole.size() + 1) / 2
+}
 
 pub fn Index.new(subjects: [Subject], measure_tolerances: [Tolerance]) -> Index {
   proved require every subject in subjects { subject.measures.size == measure_tolerances.size }
@@ -90,6 +104,8 @@ fn points_of(subjects: [Subject]) -> List<Point> {
 
 // Puts the points in the tree's order, and returns the tree. Their slots begin at `from`.
 fn arrange(edit points: [Point], from: Size, tolerances: [Tolerance]) -> Node {
+  proved require from + points.size <= Size.largest()
+  proved require every point in points { point.coordinates.size == tolerances.size }
   decreases points.size
   claim is_permutation(points, old points)
   claim result.run.from == from and bounds_points(result, points, tolerances.size)
@@ -111,6 +127,7 @@ fn arrange(edit points: [Point], from: Size, tolerances: [Tolerance]) -> Node {
 }
 
 fn extent_of(points: [Point], axis: Size) -> Extent {
+  proved require every point in points { axis < point.coordinates.size }
   claim every point in points {
     axis < point.coordinates.size and result.low <= point.coordinates[axis] <= result.high
   }
@@ -128,6 +145,9 @@ fn extent_of(points: [Point], axis: Size) -> Extent {
 // tolerance of 0 gives an infinite width, so exact traits are split first. Only speed depends on
 // this choice.
 fn widest_axis(extents: [Extent], tolerances: [Tolerance]) -> Size? {
+  proved require extents.size == tolerances.size
+  claim if result is some(axis) { axis < extents.size }
+
   var widest: Size? = none, greatest = 0.0
   for axis, extent in extents {
     if extent.low >= extent.high { continue }
@@ -148,6 +168,8 @@ fn Index.search(self, node: Node, center: [Int], edit runs: List<Run>) {
       == (covers(old runs, slot)
         or (node.run.from <= slot < node.run.to and @is_within(slot, center)))
   }
+
+  decreases node.run.size()
 
   match overlap(node.extents, center, @tolerances) {
     :outside => {}
@@ -192,6 +214,7 @@ fn overlap(extents: [Extent], center: [Int], tolerances: [Tolerance]) -> Overlap
 }
 
 fn Index.is_near(self, slot: Size, center: [Int]) -> Bool {
+  proved require slot < @order.size and center.size == @tolerances.size
   claim result == @is_within(slot, center)
 
   for axis, tolerance in @tolerances {
