@@ -3,6 +3,8 @@
 
 pub module
 
+must not panic
+
 part src/riskset_proofs
 
 import random
@@ -52,6 +54,7 @@ pub data Sample {
 
 // Draws controls for every observed event. The same arguments always give the same sample.
 pub fn sample(subjects: [Subject], design: Design, seed: Int) -> Sample fails InvalidSubject {
+  claim terminates
   claim succeeds == every subject in subjects { is_usable(subject, subjects[0], design) }
 
   // Every observed event has one set, with the right number of controls, and they all qualify.
@@ -112,6 +115,7 @@ pub fn sample(subjects: [Subject], design: Design, seed: Int) -> Sample fails In
 // Returns the subjects in these slots, in order of position.
 fn subjects_in(slots: [Size], order: [Size]) -> List<Size> {
   proved require are_different(slots) and are_different(order)
+  proved require every slot in slots { slot < order.size }
   claim result.size == slots.size and is_ascending(result)
   claim every subject in result {
     any slot in slots { slot < order.size and order[slot] == subject }
@@ -121,6 +125,10 @@ fn subjects_in(slots: [Size], order: [Size]) -> List<Size> {
 }
 
 fn chosen_in(sets: [MatchedSet], chances: [F64]) -> List<Chosen> {
+  proved require every set in sets {
+    set.case < chances.size and every control in set.controls { control < chances.size }
+  }
+
   claim lists_everyone_once(result, sets, chances.size)
 
   var is_chosen = List.filled(chances.size, false), chosen = List<Chosen>()
@@ -151,7 +159,8 @@ fn chosen_in(sets: [MatchedSet], chances: [F64]) -> List<Chosen> {
 
 // Returns the slot of each subject.
 fn inverse(order: [Size]) -> List<Size> {
-  proved require are_different(order)
+  proved require are_different(order) and every subject in order { subject < order.size }
+  claim every slot in result { slot < order.size }
   claim result.size == order.size
     and every slot, subject in order { subject < result.size and result[subject] == slot }
 

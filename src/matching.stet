@@ -3,8 +3,6 @@
 // The subjects are lined up in the order of a k-d tree's leaves, where a subject's place is called
 // its slot. Similar subjects end up side by side, so a case's matches are a few runs of slots.
 
-must not panic
-
 part matching_proofs
 
 import ./rules { is_match }

@@ -5,8 +5,12 @@ const block_size = 16
 
 // A chance in `blocks` belongs to every slot in that block, and is handed down when one is read.
 pub type Odds { pending: List<F64>, blocks: Box<Odds>? }
+  where if blocks is some(above) {
+    pending.size > block_size and above.pending.size == pending.size.ceil_div(block_size)
+  }
 
 pub fn Odds.new(size: Size) -> Odds {
+  claim result.size() == size
   decreases size
 
   pending = List.filled(size, 0.0)
@@ -16,8 +20,14 @@ pub fn Odds.new(size: Size) -> Odds {
   Odds { pending, blocks: Box.of(Odds.new(size.ceil_div(block_size))) }
 }
 
+pub spec fn Odds.size(self) -> Int { @pending.size }
+
 // Gives each slot in `from..to` one more chance of being drawn.
 pub fn Odds.add(edit self, from: Size, to: Size, chance: F64) {
+  proved require from <= to <= @size()
+  claim @size() == (old self).size()
+  decreases @pending.size
+
   (first_block, end_block) = (from.ceil_div(block_size), to / block_size)
   if first_block < end_block and edit @blocks is some(blocks) {
     add_to_each(edit @pending[from..first_block * block_size], chance)
@@ -30,6 +40,10 @@ pub fn Odds.add(edit self, from: Size, to: Size, chance: F64) {
 
 // Returns the slot's chance of being drawn at least once since the last time that it was collected.
 pub fn Odds.collect(edit self, slot: Size) -> F64 {
+  proved require slot < @size()
+  claim @size() == (old self).size()
+  decreases @pending.size
+
   if edit @blocks is some(blocks) {
     start = slot - slot % block_size
     end = min(start + block_size, @pending.size)

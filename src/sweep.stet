@@ -1,7 +1,7 @@
 // Moves forward through time, and keeps track of who is under observation and event-free, and of
 // each subject's chance of having been drawn so far.
 
-import ./matching { Run }
+import ./matching { Run, are_ordered }
 import ./odds { Odds, either }
 import ./tally { Tally }
 import ./timeline { Change, is_chronological, steps_through }
@@ -21,6 +21,7 @@ pub type Sweep {
 }
   claim is_chronological(@changes) and @done <= @changes.size
   claim @at_risk.counts.size == @open_periods.size
+  claim @recent_odds.size() == @open_periods.size and @settled_chances.size == @open_periods.size
   claim every change in @changes { change.slot < @open_periods.size }
   claim every open in @open_periods { -@done <= open <= @done }
   claim every slot, open in @open_periods {
@@ -65,16 +66,22 @@ pub fn Sweep.advance_to(edit self, time: Int) {
 
 // Records that each slot in these runs that's at risk has just had this chance of being drawn.
 pub fn Sweep.record_draw(edit self, runs: [Run], chance: F64) {
+  proved require are_ordered(runs, @at_risk.counts.size)
+
   for run in runs { @recent_odds.add(run.from, run.to, chance) }
 }
 
 // Returns each slot's chance of having been drawn at least once.
 pub fn Sweep.finish(take self) -> List<F64> {
+  claim result.size == (old self).at_risk.counts.size
+
   for slot in 0..@settled_chances.size { @settle(slot) }
   @settled_chances
 }
 
 fn Sweep.settle(edit self, slot: Size) {
+  proved require slot < @at_risk.counts.size
+
   recent = @recent_odds.collect(slot)
   if @at_risk.counts[slot] == 1 {
     @settled_chances[slot] = either(@settled_chances[slot], recent)

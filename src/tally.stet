@@ -1,7 +1,5 @@
 // A row of counts that can be changed, added up and searched in logarithmic time.
 
-must not panic
-
 const block_size = 16
 
 // `blocks` has the total of each block of counts. It's absent if they all fit in one block.
