@@ -1,6 +1,10 @@
 // Gathers the chances that a row of slots gets from independent draws. Giving a chance to a whole
 // stretch of the row takes logarithmic time.
 
+import ./chance {
+  all_are_chances, either, gains_directly, gains_through_other, has_gained, is_chance,
+}
+
 const block_size = 16
 
 // A chance in `blocks` belongs to every slot in that block, and is handed down when one is read.
@@ -8,9 +12,11 @@ pub type Odds { pending: List<F64>, blocks: Box<Odds>? }
   where if blocks is some(above) {
     pending.size > block_size and above.pending.size == pending.size.ceil_div(block_size)
   }
+  claim all_are_chances(@pending)
 
 pub fn Odds.new(size: Size) -> Odds {
   claim result.size() == size
+  claim every slot in 0..size { identical(result.chance_of(slot), 0.0) }
   decreases size
 
   pending = List.filled(size, 0.0)
@@ -20,14 +26,22 @@ pub fn Odds.new(size: Size) -> Odds {
   Odds { pending, blocks: Box.of(Odds.new(size.ceil_div(block_size))) }
 }
 
-pub spec fn Odds.size(self) -> Int { @pending.size }
-
 // Gives each slot in `from..to` one more chance of being drawn.
 pub fn Odds.add(edit self, from: Size, to: Size, chance: F64) {
-  proved require from <= to <= @size()
+  proved require from <= to <= @size() and is_chance(chance)
   claim @size() == (old self).size()
+  claim every slot in 0..@size() {
+    (before, after) = ((old self).chance_of(slot), @chance_of(slot))
+    if from <= slot < to {
+      has_gained(before, chance, after, levels(@size()))
+    } else {
+      identical(after, before)
+    }
+  }
+
   decreases @pending.size
 
+  spec start = self
   (first_block, end_block) = (from.ceil_div(block_size), to / block_size)
   if first_block < end_block and edit @blocks is some(blocks) {
     add_to_each(edit @pending[from..first_block * block_size], chance)
@@ -36,12 +50,23 @@ pub fn Odds.add(edit self, from: Size, to: Size, chance: F64) {
   } else {
     add_to_each(edit @pending[from..to], chance)
   }
+
+  prove every slot in from..to {
+    has_gained(start.chance_of(slot), chance, @chance_of(slot), levels(@size()))
+  } by {
+    levels_are_few(@size())
+    slot_gains(start, self, slot, chance)
+  }
 }
 
 // Returns the slot's chance of being drawn at least once since the last time that it was collected.
 pub fn Odds.collect(edit self, slot: Size) -> F64 {
   proved require slot < @size()
-  claim @size() == (old self).size()
+  claim @size() == (old self).size() and identical(result, (old self).chance_of(slot))
+  claim every each in 0..@size() {
+    identical(@chance_of(each), if each == slot { 0.0 } else { (old self).chance_of(each) })
+  }
+
   decreases @pending.size
 
   if edit @blocks is some(blocks) {
@@ -53,10 +78,63 @@ pub fn Odds.collect(edit self, slot: Size) -> F64 {
   replace(edit @pending[slot], 0.0)
 }
 
-// Returns the chance that at least one of two independent things happens. Unlike the usual
-// 1 - (1 - a) * (1 - b), this keeps the precision of tiny chances, which give the largest weights.
-pub fn either(a: F64, b: F64) -> F64 { a + b * (1.0 - a) }
-
 fn add_to_each(edit chances: [F64], chance: F64) {
+  claim every i, each in chances { identical(each, either((old chances)[i], chance)) }
+
   for edit each in chances { each = either(each, chance) }
+}
+
+// The claims above are written in these terms.
+
+pub spec fn Odds.size(self) -> Int { @pending.size }
+
+// The slot's chance of having been drawn since it was last collected.
+pub spec fn Odds.chance_of(self, slot: Int) -> F64 {
+  claim is_chance(result)
+
+  own = @pending.get(slot) else return 0.0
+  blocks = @blocks else return own
+  either(own, blocks.chance_of(slot / block_size))
+}
+
+pub spec fn levels(size: Int) -> Int {
+  claim result >= 1
+  claim result == 1 or size > block_size.power(result - 1)
+  decreases size
+
+  if size <= block_size { 1 } else { 1 + levels(size.ceil_div(block_size)) }
+}
+
+pub proof fn levels_are_few(size: Int) {
+  require size <= Size.largest()
+  claim levels(size) <= 14
+}
+
+// A slot gets its new chance either directly or from its block, and never both ways.
+proof fn slot_gains(before: Odds, after: Odds, slot: Int, chance: F64) {
+  require 0 <= slot < before.size(), after.size() == before.size(), is_chance(chance)
+  require (before.blocks is none) == (after.blocks is none)
+  require (identical(after.pending[slot], either(before.pending[slot], chance))
+      and identical(after.block_chance(slot), before.block_chance(slot)))
+    or (identical(after.pending[slot], before.pending[slot])
+      and has_gained(
+        before.block_chance(slot),
+        chance,
+        after.block_chance(slot),
+        levels(before.size()) - 1,
+      ))
+  claim has_gained(before.chance_of(slot), chance, after.chance_of(slot), levels(before.size()))
+
+  levels_are_few(before.size())
+  (own, steps) = (before.pending[slot], levels(before.size()))
+  if has_gained(before.block_chance(slot), chance, after.block_chance(slot), steps - 1) {
+    gains_through_other(own, before.block_chance(slot), chance, after.block_chance(slot), steps - 1)
+  }
+
+  gains_directly(own, before.block_chance(slot), chance, steps)
+}
+
+spec fn Odds.block_chance(self, slot: Int) -> F64 {
+  blocks = @blocks else return 0.0
+  blocks.chance_of(slot / block_size)
 }

@@ -1,8 +1,9 @@
 // Moves forward through time, and keeps track of who is under observation and event-free, and of
 // each subject's chance of having been drawn so far.
 
+import ./chance { either, is_chance }
 import ./matching { Run, are_ordered }
-import ./odds { Odds, either }
+import ./odds { Odds }
 import ./tally { Tally }
 import ./timeline { Change, is_chronological, steps_through }
 
@@ -66,7 +67,7 @@ pub fn Sweep.advance_to(edit self, time: Int) {
 
 // Records that each slot in these runs that's at risk has just had this chance of being drawn.
 pub fn Sweep.record_draw(edit self, runs: [Run], chance: F64) {
-  proved require are_ordered(runs, @at_risk.counts.size)
+  proved require are_ordered(runs, @at_risk.counts.size) and is_chance(chance)
 
   for run in runs { @recent_odds.add(run.from, run.to, chance) }
 }
