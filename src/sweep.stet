@@ -1,9 +1,10 @@
 // Moves forward through time, and keeps track of who is under observation and event-free, and of
 // each subject's chance of having been drawn so far.
 
-import ./chance { either, is_chance }
-import ./matching { Run, are_ordered }
-import ./odds { Odds }
+import ./chance { all_are_chances, either, gains_through_other, has_gained, is_chance }
+import ./matching { Run, are_ordered, covers }
+import ./odds { Odds, levels, levels_are_few }
+import ./pool { is_member }
 import ./tally { Tally }
 import ./timeline { Change, is_chronological, steps_through }
 
@@ -23,6 +24,7 @@ pub type Sweep {
   claim is_chronological(@changes) and @done <= @changes.size
   claim @at_risk.counts.size == @open_periods.size
   claim @recent_odds.size() == @open_periods.size and @settled_chances.size == @open_periods.size
+  claim all_are_chances(@settled_chances)
   claim every change in @changes { change.slot < @open_periods.size }
   claim every open in @open_periods { -@done <= open <= @done }
   claim every slot, open in @open_periods {
@@ -33,6 +35,7 @@ pub fn Sweep.new(take changes: List<Change>, slot_count: Size) -> Sweep {
   proved require is_chronological(changes) and every change in changes { change.slot < slot_count }
   claim result.changes == old changes and result.at_risk.counts.size == slot_count
   claim every time: Int { not result.is_past(time) }
+  claim every slot in 0..slot_count { identical(result.chance_of(slot), 0.0) }
 
   Sweep {
     changes,
@@ -53,7 +56,11 @@ pub fn Sweep.advance_to(edit self, time: Int) {
     count == Int(steps_through(@changes, slot, time) > 0)
   }
 
+  claim @has_the_chances_of(old self)
+
   while @done < @changes.size and @changes[@done].time <= time {
+    invariant @has_the_chances_of(old self)
+
     change = @changes[@done]
     @settle(change.slot)
     @open_periods[change.slot] += change.step
@@ -68,25 +75,93 @@ pub fn Sweep.advance_to(edit self, time: Int) {
 // Records that each slot in these runs that's at risk has just had this chance of being drawn.
 pub fn Sweep.record_draw(edit self, runs: [Run], chance: F64) {
   proved require are_ordered(runs, @at_risk.counts.size) and is_chance(chance)
+  claim identical(self, Sweep { ..old self, recent_odds: @recent_odds })
+  claim every slot in 0..@at_risk.counts.size {
+    (before, after) = ((old self).chance_of(slot), @chance_of(slot))
+    if is_member(runs, @at_risk.counts, slot) {
+      has_gained(before, chance, after, levels(@at_risk.counts.size) + 1)
+    } else {
+      identical(after, before)
+    }
+  }
 
-  for run in runs { @recent_odds.add(run.from, run.to, chance) }
+  spec start = @recent_odds
+  for at, run in runs {
+    invariant @recent_odds.size() == start.size()
+    invariant every slot in 0..start.size() {
+      if covers(runs[..at], slot) {
+        has_gained(
+          start.chance_of(slot),
+          chance,
+          @recent_odds.chance_of(slot),
+          levels(start.size()),
+        )
+      } else {
+        identical(@recent_odds.chance_of(slot), start.chance_of(slot))
+      }
+    }
+
+    @recent_odds.add(run.from, run.to, chance)
+  }
+
+  prove every slot in 0..start.size() {
+    if is_member(runs, @at_risk.counts, slot) {
+      has_gained(
+        (old self).chance_of(slot),
+        chance,
+        @chance_of(slot),
+        levels(@at_risk.counts.size) + 1,
+      )
+    }
+  } by {
+    levels_are_few(start.size())
+    gains_through_other(
+      @settled_chances[slot],
+      start.chance_of(slot),
+      chance,
+      @recent_odds.chance_of(slot),
+      levels(start.size()),
+    )
+  }
 }
 
 // Returns each slot's chance of having been drawn at least once.
 pub fn Sweep.finish(take self) -> List<F64> {
   claim result.size == (old self).at_risk.counts.size
+  claim every slot, chance in result { identical(chance, (old self).chance_of(slot)) }
 
-  for slot in 0..@settled_chances.size { @settle(slot) }
+  for slot in 0..@settled_chances.size {
+    invariant @has_the_chances_of(old self)
+    invariant every each in 0..slot { identical(@settled_chances[each], @chance_of(each)) }
+
+    @settle(slot)
+  }
+
   @settled_chances
 }
 
 fn Sweep.settle(edit self, slot: Size) {
   proved require slot < @at_risk.counts.size
+  claim @has_the_chances_of(old self) and identical(@recent_odds.chance_of(slot), 0.0)
+  claim identical(@settled_chances, (old @settled_chances).with_item_at(slot, @chance_of(slot)))
 
   recent = @recent_odds.collect(slot)
   if @at_risk.counts[slot] == 1 {
     @settled_chances[slot] = either(@settled_chances[slot], recent)
   }
+}
+
+// The slot's chance of having been drawn so far.
+pub spec fn Sweep.chance_of(self, slot: Int) -> F64 {
+  claim is_chance(result)
+
+  settled = @settled_chances.get(slot) else return 0.0
+  if @at_risk.counts[slot] == 1 { either(settled, @recent_odds.chance_of(slot)) } else { settled }
+}
+
+pub spec fn Sweep.has_the_chances_of(self, other: Sweep) -> Bool {
+  @at_risk.counts.size == other.at_risk.counts.size
+    and every slot in 0..@at_risk.counts.size { identical(@chance_of(slot), other.chance_of(slot)) }
 }
 
 // Whether a change that's later than `time` has been applied.
