@@ -8,7 +8,9 @@ must not panic
 part src/riskset_proofs
 
 import random
+import ./src/chance { has_gained, is_chance, scaling_keeps_error }
 import ./src/matching { Index, is_ordering }
+import ./src/odds { levels, levels_are_few }
 import ./src/pool { Pool, is_member, members_before }
 import ./src/rules { is_at_risk, is_match, is_usable, observed_events_at }
 import ./src/study
@@ -68,6 +70,17 @@ pub fn sample(subjects: [Subject], design: Design, seed: Int) -> Sample fails In
     lists_everyone_once(result.chosen, result.sets, subjects.size)
   }
 
+  // Each subject has one chance, which is 1 for a case, and otherwise follows from the sets that it
+  // was a candidate for.
+  claim if succeeds {
+    are_the_chances(result.chances, result.sets, subjects, design)
+  }
+
+  // Nobody is chosen who had no chance, so no weight is infinite.
+  claim if succeeds {
+    every each in result.chosen { has_its_weight(each, result.chances) }
+  }
+
   study.validate(subjects, design)
 
   index = Index.new(subjects, design.tolerances)
@@ -81,6 +94,9 @@ pub fn sample(subjects: [Subject], design: Design, seed: Int) -> Sample fails In
     invariant at == cases.size or not sweep.is_past(cases[at].time)
     invariant sets.size == at
       and every i, set in sets { set.case == cases[i].subject and set.time == cases[i].time }
+    invariant every slot, subject in index.order {
+      follows_the_formula(sweep.chance_of(slot), subject, sets, subjects, design)
+    }
 
     // The case's own event has ended its risk by now, so it isn't among its candidates.
     sweep.advance_to(case.time)
@@ -100,16 +116,56 @@ pub fn sample(subjects: [Subject], design: Design, seed: Int) -> Sample fails In
       no_candidate_is_left_out(set.controls, subjects, design, case)
     }
 
-    sets.push(set)
+    spec before = sweep
     if pool.size > 0 {
       sweep.record_draw(pool.runs, F64(slots.size) / F64(pool.size))
     }
+
+    prove every slot, subject in index.order {
+      follows_the_formula(sweep.chance_of(slot), subject, sets + [set], subjects, design)
+    } by {
+      levels_are_few(subjects.size)
+      formula_takes_a_set(
+        before.chance_of(slot),
+        sweep.chance_of(slot),
+        levels(subjects.size) + 1,
+        subject,
+        sets,
+        set,
+        subjects,
+        design,
+      )
+    }
+
+    sets.push(set)
   }
 
-  chance_in = sweep.finish()
-  var chances = slot_of.map(slot => chance_in[slot])
-  for set in sets { chances[set.case] = 1.0 }
+  chances = overall_chances(sweep.finish(), slot_of, sets)
+  proof only_those_with_a_chance_are_in_sets(chances, sets, subjects, design)
   Sample { chosen: chosen_in(sets, chances), sets, chances }
+}
+
+// Returns each subject's chance of being chosen, from each slot's chance of being a control.
+fn overall_chances(chance_in: [F64], slot_of: [Size], sets: [MatchedSet]) -> List<F64> {
+  proved require every slot in slot_of { slot < chance_in.size }
+  proved require every set in sets { set.case < slot_of.size }
+  claim result.size == slot_of.size and every subject, chance in result {
+    identical(chance, if is_a_case(sets, subject) { 1.0 } else { chance_in[slot_of[subject]] })
+  }
+
+  var chances = slot_of.map(slot => chance_in[slot])
+  for at, set in sets {
+    invariant chances.size == slot_of.size and every subject, chance in chances {
+      identical(
+        chance,
+        if is_a_case(sets[..at], subject) { 1.0 } else { chance_in[slot_of[subject]] },
+      )
+    }
+
+    chances[set.case] = 1.0
+  }
+
+  chances
 }
 
 // Returns the subjects in these slots, in order of position.
@@ -129,7 +185,12 @@ fn chosen_in(sets: [MatchedSet], chances: [F64]) -> List<Chosen> {
     set.case < chances.size and every control in set.controls { control < chances.size }
   }
 
+  proved require every subject, chance in chances {
+    if is_in_a_set(sets, subject) { is_chance(chance) and chance > 0.0 }
+  }
+
   claim lists_everyone_once(result, sets, chances.size)
+  claim every each in result { has_its_weight(each, chances) }
 
   var is_chosen = List.filled(chances.size, false), chosen = List<Chosen>()
   for at, set in sets {
@@ -150,6 +211,7 @@ fn chosen_in(sets: [MatchedSet], chances: [F64]) -> List<Chosen> {
 
   for subject, chance in chances {
     invariant lists_everyone_once(chosen, sets, subject)
+    invariant every each in chosen { has_its_weight(each, chances) }
 
     if is_chosen[subject] { chosen.push(Chosen { subject, weight: 1.0 / chance }) }
   }
@@ -238,6 +300,74 @@ spec fn lists_everyone_once(chosen: [Chosen], sets: [MatchedSet], subject_count:
         any each in chosen { each.subject == subject }
       }
     }
+}
+
+spec fn is_a_case(sets: [MatchedSet], subject: Int) -> Bool {
+  any set in sets { set.case == subject }
+}
+
+spec fn are_the_chances(
+  chances: [F64],
+  sets: [MatchedSet],
+  subjects: [Subject],
+  design: Design,
+) -> Bool {
+  chances.size == subjects.size and every subject, chance in chances {
+    if is_a_case(sets, subject) {
+      chance == 1.0
+    } else {
+      follows_the_formula(chance, subject, sets, subjects, design)
+    }
+  }
+}
+
+// The chance is 0 just if the subject was never a candidate. Rounding can move it by 1e-13 for each
+// time that it was one.
+spec fn follows_the_formula(
+  chance: F64,
+  subject: Int,
+  sets: [MatchedSet],
+  subjects: [Subject],
+  design: Design,
+) -> Bool {
+  opaque
+  draws = sets.count(set => was_a_candidate(subject, set, subjects, design))
+  is_chance(chance)
+    and (chance > 0.0) == (draws > 0)
+    and (1.0 - chance - chance_of_being_missed(subject, sets, subjects, design)).abs()
+      <= F64(draws) * 1e-13
+}
+
+spec fn was_a_candidate(
+  subject: Int,
+  set: MatchedSet,
+  subjects: [Subject],
+  design: Design,
+) -> Bool {
+  is_candidate(subjects, design, Case { time: set.time, subject: set.case }, subject)
+}
+
+// The product of 1 - controls / candidates, over the sets for which the subject was a candidate.
+spec fn chance_of_being_missed(
+  subject: Int,
+  sets: [MatchedSet],
+  subjects: [Subject],
+  design: Design,
+) -> F64 {
+  claim 0.0 <= result <= 1.0
+
+  set = sets.last() else return 1.0
+  missed = chance_of_being_missed(subject, sets[..sets.size - 1], subjects, design)
+  if not was_a_candidate(subject, set, subjects, design) { return missed }
+  if set.controls.size >= set.candidates { return 0.0 }
+  missed * (1.0 - F64(set.controls.size) / F64(set.candidates))
+}
+
+spec fn has_its_weight(chosen: Chosen, chances: [F64]) -> Bool {
+  chances.get(chosen.subject) is some(chance)
+    and chance > 0.0
+    and chosen.weight == 1.0 / chance
+    and 1.0 <= chosen.weight < 1e18
 }
 
 spec fn is_ascending(numbers: [Size]) -> Bool {

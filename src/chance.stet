@@ -91,6 +91,6 @@ proof fn errors_add_up(a: F64, b: F64, c: F64, bc: F64, ab: F64, abc: F64, error
 }
 
 pub proof fn scaling_keeps_error(x: F64, y: F64, factor: F64, error: F64) {
-  require 0.0 <= x <= 1.0, 0.0 <= y <= 1.0, 0.0 <= factor <= 1.0, (x - y).abs() <= error <= 1e-12
-  claim (x * factor - y * factor).abs() <= error + 3e-16
+  require 0.0 <= x <= 1.0, 0.0 <= y <= 1.0, 0.0 <= factor <= 1.0, (x - y).abs() <= error <= 99.0
+  claim (x * factor - y * factor).abs() <= error + 1e-15
 }

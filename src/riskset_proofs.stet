@@ -93,3 +93,70 @@ proof fn none_is_left_out(numbers: [Size], limit: Int, passes: fn(Int) -> Bool) 
     }
   }
 }
+
+// The formula holds for one more set if just that set's candidates gain its share of controls.
+proof fn formula_takes_a_set(
+  before: F64,
+  after: F64,
+  steps: Int,
+  subject: Int,
+  sets: [MatchedSet],
+  set: MatchedSet,
+  subjects: [Subject],
+  design: Design,
+) {
+  require follows_the_formula(before, subject, sets, subjects, design), is_chance(after)
+  require steps <= 15, sets.size < Size.max_items()
+  require if was_a_candidate(subject, set, subjects, design) {
+    1 <= set.controls.size <= set.candidates
+      and has_gained(before, F64(set.controls.size) / F64(set.candidates), after, steps)
+  } else {
+    identical(after, before)
+  }
+
+  claim follows_the_formula(after, subject, sets + [set], subjects, design)
+
+  if was_a_candidate(subject, set, subjects, design) {
+    draws = sets.count(each => was_a_candidate(subject, each, subjects, design))
+    share = F64(set.controls.size) / F64(set.candidates)
+    missed = chance_of_being_missed(subject, sets, subjects, design)
+    now_missed = chance_of_being_missed(subject, sets + [set], subjects, design)
+    prove 0.0 < share <= 1.0
+    prove (now_missed - missed * (1.0 - share)).abs() <= 1e-15
+    error_grows_by_a_draw(before, share, after, steps, missed, now_missed, draws)
+  }
+}
+
+proof fn error_grows_by_a_draw(
+  before: F64,
+  share: F64,
+  after: F64,
+  steps: Int,
+  missed: F64,
+  now_missed: F64,
+  draws: Int,
+) {
+  require 0.0 <= before <= 1.0, 0.0 <= share <= 1.0, 0.0 <= after <= 1.0
+  require 0.0 <= missed <= 1.0, 0.0 <= now_missed <= 1.0, 0 <= draws < Size.max_items()
+  require has_gained(before, share, after, steps), steps <= 15
+  require (now_missed - missed * (1.0 - share)).abs() <= 1e-15
+  require (1.0 - before - missed).abs() <= F64(draws) * 1e-13
+  claim (1.0 - after - now_missed).abs() <= F64(draws + 1) * 1e-13
+
+  prove (1.0 - after - (1.0 - before) * (1.0 - share)).abs() <= 7.6e-14
+
+  scaling_keeps_error(1.0 - before, missed, 1.0 - share, F64(draws) * 1e-13)
+}
+
+proof fn only_those_with_a_chance_are_in_sets(
+  chances: [F64],
+  sets: [MatchedSet],
+  subjects: [Subject],
+  design: Design,
+) {
+  require sets.size <= Size.max_items(), are_the_chances(chances, sets, subjects, design)
+  require every set in sets { follows_the_rules(set, subjects, design) }
+  claim every subject, chance in chances {
+    if is_in_a_set(sets, subject) { is_chance(chance) and chance > 0.0 }
+  }
+}
