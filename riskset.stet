@@ -12,7 +12,7 @@ import ./src/chance { has_gained, is_chance, scaling_keeps_error }
 import ./src/matching { Index, is_ordering }
 import ./src/odds { levels, levels_are_few }
 import ./src/pool { Pool, is_member, members_before }
-import ./src/rules { is_at_risk, is_match, is_usable, observed_events_at }
+import ./src/rules { is_at_risk, is_first_problem, is_match, is_usable, observed_events_at }
 import ./src/study
 import ./src/sweep { Sweep }
 import ./src/timeline { Case, count_cases }
@@ -58,12 +58,17 @@ pub data Sample {
 pub fn sample(subjects: [Subject], design: Design, seed: Int) -> Sample fails InvalidSubject {
   claim terminates
   claim succeeds == every subject in subjects { is_usable(subject, subjects[0], design) }
+  claim if fails InvalidSubject { subject, reason } {
+    is_first_problem(subject, reason, subjects, design)
+  }
 
   // Every observed event has one set, with the right number of controls, and they all qualify.
   claim if succeeds {
     has_a_set_for_each_event(result.sets, subjects)
       and every set in result.sets { follows_the_rules(set, subjects, design) }
   }
+
+  claim if succeeds { are_in_order(result.sets) }
 
   // No history is examined in vain, and none that's needed is left out.
   claim if succeeds {
@@ -274,6 +279,14 @@ spec fn has_a_set_for_each_event(sets: [MatchedSet], subjects: [Subject]) -> Boo
   every position, subject in subjects {
     every time: Int {
       count_sets(sets, position, time) == observed_events_at(subject, time)
+    }
+  }
+}
+
+spec fn are_in_order(sets: [MatchedSet]) -> Bool {
+  every i in 0..sets.size {
+    every j in 0..i {
+      sets[j].time < sets[i].time or (sets[j].time == sets[i].time and sets[j].case <= sets[i].case)
     }
   }
 }

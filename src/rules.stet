@@ -1,6 +1,6 @@
 // The rules in the words of the spec. The claims are written in these terms, and no code uses them.
 
-import ./study { Design, Subject, Tolerance }
+import ./study { Design, Reason, Subject, Tolerance }
 
 pub spec fn is_observed(subject: Subject, time: Int) -> Bool {
   any period in subject.periods { period.from <= time <= period.through }
@@ -37,5 +37,24 @@ pub spec fn is_usable(subject: Subject, first: Subject, design: Design) -> Bool 
     and has_forward_periods(subject)
     and every event in subject.events {
       is_observed(subject, event) or design.unobserved_events is :censor
+    }
+}
+
+// Whether the subject at `position` is the first that can't be used, and really has this problem.
+pub spec fn is_first_problem(
+  position: Int,
+  reason: Reason,
+  subjects: [Subject],
+  design: Design,
+) -> Bool {
+  subjects.get(position) is some(subject)
+    and (every earlier in subjects[..position] { is_usable(earlier, subjects[0], design) })
+    and match reason {
+      :wrong_label_count => subject.labels.size != subjects[0].labels.size
+      :wrong_measure_count => subject.measures.size != design.tolerances.size
+      :reversed_period(period) => subject.periods.has(period) and period.from > period.through
+      :unobserved_event(time) => subject.events.has(time)
+        and not is_observed(subject, time)
+        and design.unobserved_events is :refuse
     }
 }

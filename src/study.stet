@@ -1,6 +1,6 @@
 // What the caller supplies, and the checks that it has to pass.
 
-import ./rules { is_observed, is_usable }
+import ./rules { is_first_problem, is_observed, is_usable }
 
 // A stretch of time under observation, which includes both of its ends. Times can be in any unit.
 pub data Period { from: Int, through: Int }
@@ -63,6 +63,9 @@ pub fn Subject.is_observed_at(self, time: Int) -> Bool {
 
 pub fn validate(subjects: [Subject], design: Design) fails InvalidSubject {
   claim succeeds == every subject in subjects { is_usable(subject, subjects[0], design) }
+  claim if fails InvalidSubject { subject, reason } {
+    is_first_problem(subject, reason, subjects, design)
+  }
 
   for position, subject in subjects {
     if refusal(subject, subjects[0].labels.size, design) is some(reason) {

@@ -14,7 +14,10 @@ type Step = Int where -1 <= it <= 1
 // Returns the cases in order of time, and then of subject.
 pub fn cases(subjects: [Subject]) -> List<Case> {
   claim every i in 0..result.size {
-    every j in 0..i { result[j].time <= result[i].time }
+    every j in 0..i {
+      result[j].time < result[i].time
+        or (result[j].time == result[i].time and result[j].subject <= result[i].subject)
+    }
   }
 
   claim every case in result {
@@ -33,6 +36,8 @@ pub fn cases(subjects: [Subject]) -> List<Case> {
       case.subject < position and subjects[case.subject].events.has(case.time)
     }
 
+    invariant are_by_subject(all)
+
     // The subjects so far have all of their cases, and the rest have none.
     invariant every each in 0..subjects.size {
       every time: Int {
@@ -43,6 +48,7 @@ pub fn cases(subjects: [Subject]) -> List<Case> {
 
     spec before = all
     for at, time in subject.events {
+      invariant are_by_subject(all) and every case in all { case.subject <= position }
       invariant every each in 0..subjects.size {
         every when: Int {
           count_cases(all, each, when)
@@ -133,6 +139,12 @@ fn add_changes(edit all: List<Change>, subject: Subject, slot: Size) {
 
 pub spec fn count_cases(all: [Case], subject: Int, time: Int) -> Int {
   all.count(case => case.subject == subject and case.time == time)
+}
+
+spec fn are_by_subject(all: [Case]) -> Bool {
+  every i in 0..all.size {
+    every j in 0..i { all[j].subject <= all[i].subject }
+  }
 }
 
 pub spec fn is_chronological(all: [Change]) -> Bool {
