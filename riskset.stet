@@ -55,7 +55,8 @@ pub data Sample {
 }
 
 // Draws controls for every observed event. The same arguments always give the same sample.
-pub fn sample(subjects: [Subject], design: Design, seed: Int) -> Sample fails InvalidSubject {
+pub fn sample(subjects: [Subject], design: Design, seed: Int) -> Sample fails InvalidSubject
+    uses nothing {
   claim terminates
   claim succeeds == every subject in subjects { is_usable(subject, subjects[0], design) }
   claim if fails InvalidSubject { subject, reason } {
