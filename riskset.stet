@@ -160,16 +160,7 @@ fn overall_chances(chance_in: [F64], slot_of: [Size], sets: [MatchedSet]) -> Lis
   }
 
   var chances = slot_of.map(slot => chance_in[slot])
-  for at, set in sets {
-    invariant chances.size == slot_of.size and every subject, chance in chances {
-      identical(
-        chance,
-        if is_a_case(sets[..at], subject) { 1.0 } else { chance_in[slot_of[subject]] },
-      )
-    }
-
-    chances[set.case] = 1.0
-  }
+  for set in sets { chances[set.case] = 1.0 }
 
   chances
 }
@@ -216,9 +207,6 @@ fn chosen_in(sets: [MatchedSet], chances: [F64]) -> List<Chosen> {
   }
 
   for subject, chance in chances {
-    invariant lists_everyone_once(chosen, sets, subject)
-    invariant every each in chosen { has_its_weight(each, chances) }
-
     if is_chosen[subject] { chosen.push(Chosen { subject, weight: 1.0 / chance }) }
   }
 

@@ -31,12 +31,11 @@ pub spec fn has_gained(before: F64, chance: F64, after: F64, steps: Int) -> Bool
     and (1.0 - after - (1.0 - before) * (1.0 - chance)).abs() <= F64(steps) * 5e-15
 }
 
+// A chance that's kept in two parts can gain through either of them. Here it's through `own`.
 pub proof fn gains_directly(own: F64, other: F64, chance: F64, steps: Int) {
   require is_chance(own), is_chance(other), is_chance(chance), 1 <= steps <= 99
   claim has_gained(own, chance, either(own, chance), steps)
   claim has_gained(either(own, other), chance, either(either(own, chance), other), steps)
-
-  prove F64(steps) * 5e-15 >= 5e-15
 
   errors_add_up_directly(
     own,
@@ -48,6 +47,7 @@ pub proof fn gains_directly(own: F64, other: F64, chance: F64, steps: Int) {
   )
 }
 
+// Here the other part goes from `before` to `after`, which costs one more step of rounding.
 pub proof fn gains_through_other(own: F64, before: F64, chance: F64, after: F64, steps: Int) {
   require is_chance(own), is_chance(before), is_chance(chance), is_chance(after)
   require has_gained(before, chance, after, steps), steps < 99
@@ -73,12 +73,12 @@ spec fn is_either(a: F64, b: F64, both: F64, error: F64) -> Bool {
     and (1.0 - both - (1.0 - a) * (1.0 - b)).abs() <= error
 }
 
+// In these two, a name such as `ab` is the chance of either `a` or `b`.
 proof fn errors_add_up_directly(a: F64, b: F64, c: F64, ac: F64, ab: F64, abc: F64) {
   require is_either(a, c, ac, 1e-15), is_either(a, b, ab, 1e-15), is_either(ac, b, abc, 1e-15)
   claim is_either(ab, c, abc, 5e-15)
 
   scaling_keeps_error(1.0 - ac, (1.0 - a) * (1.0 - c), 1.0 - b, 1e-15)
-  scaling_keeps_error(1.0 - ab, (1.0 - a) * (1.0 - b), 1.0 - c, 1e-15)
 }
 
 proof fn errors_add_up(a: F64, b: F64, c: F64, bc: F64, ab: F64, abc: F64, error: F64) {
@@ -86,7 +86,6 @@ proof fn errors_add_up(a: F64, b: F64, c: F64, bc: F64, ab: F64, abc: F64, error
   require is_either(b, c, bc, error), is_either(a, b, ab, 1e-15), is_either(a, bc, abc, 1e-15)
   claim is_either(ab, c, abc, error + 4.5e-15)
 
-  scaling_keeps_error(1.0 - bc, (1.0 - b) * (1.0 - c), 1.0 - a, error)
   scaling_keeps_error(1.0 - ab, (1.0 - a) * (1.0 - b), 1.0 - c, 1e-15)
 }
 

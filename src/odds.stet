@@ -54,7 +54,6 @@ pub fn Odds.add(edit self, from: Size, to: Size, chance: F64) {
   prove every slot in from..to {
     has_gained(start.chance_of(slot), chance, @chance_of(slot), levels(@size()))
   } by {
-    levels_are_few(@size())
     slot_gains(start, self, slot, chance)
   }
 }
@@ -97,6 +96,7 @@ pub spec fn Odds.chance_of(self, slot: Int) -> F64 {
   either(own, blocks.chance_of(slot / block_size))
 }
 
+// The depth of the Odds for this many slots. Each level adds a step of rounding.
 pub spec fn levels(size: Int) -> Int {
   claim result >= 1
   claim result == 1 or size > block_size.power(result - 1)

@@ -143,8 +143,6 @@ proof fn error_grows_by_a_draw(
   require (1.0 - before - missed).abs() <= F64(draws) * 1e-13
   claim (1.0 - after - now_missed).abs() <= F64(draws + 1) * 1e-13
 
-  prove (1.0 - after - (1.0 - before) * (1.0 - share)).abs() <= 7.6e-14
-
   scaling_keeps_error(1.0 - before, missed, 1.0 - share, F64(draws) * 1e-13)
 }
 

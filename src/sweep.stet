@@ -59,8 +59,6 @@ pub fn Sweep.advance_to(edit self, time: Int) {
   claim @has_the_chances_of(old self)
 
   while @done < @changes.size and @changes[@done].time <= time {
-    invariant @has_the_chances_of(old self)
-
     change = @changes[@done]
     @settle(change.slot)
     @open_periods[change.slot] += change.step
@@ -87,7 +85,6 @@ pub fn Sweep.record_draw(edit self, runs: [Run], chance: F64) {
 
   spec start = @recent_odds
   for at, run in runs {
-    invariant @recent_odds.size() == start.size()
     invariant every slot in 0..start.size() {
       if covers(runs[..at], slot) {
         has_gained(
@@ -114,7 +111,6 @@ pub fn Sweep.record_draw(edit self, runs: [Run], chance: F64) {
       )
     }
   } by {
-    levels_are_few(start.size())
     gains_through_other(
       @settled_chances[slot],
       start.chance_of(slot),
@@ -131,6 +127,7 @@ pub fn Sweep.finish(take self) -> List<F64> {
   claim every slot, chance in result { identical(chance, (old self).chance_of(slot)) }
 
   for slot in 0..@settled_chances.size {
+    // Settling changes nobody's chance, and leaves all of a slot's chance in `settled_chances`.
     invariant @has_the_chances_of(old self)
     invariant every each in 0..slot { identical(@settled_chances[each], @chance_of(each)) }
 

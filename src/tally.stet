@@ -96,14 +96,13 @@ proof fn part_is_within_whole(counts: [Int], from: Int, to: Int) {
   claim every end in 0..=to - from { 0 <= counts[from..to][..end].sum() <= counts.sum() }
 }
 
+// So a change that leaves a count at 0 or more does the same for its block's total.
 proof fn block_has_its_counts(totals: [Int], counts: [Int], at: Int) {
   require are_block_totals(totals, counts), 0 <= at < counts.size
   require every count in counts { count >= 0 }
   claim counts[at] <= totals[at / block_size]
 
   block = at / block_size
-  (start, end) = (block * block_size, min(block * block_size + block_size, counts.size))
+  end = min((block + 1) * block_size, counts.size)
   prove totals[..block + 1].sum() == counts[..end].sum()
-  prove totals[block] == counts[start..end].sum()
-  part_is_within_whole(counts[start..end], at - start, at - start + 1)
 }

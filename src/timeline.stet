@@ -48,7 +48,6 @@ pub fn cases(subjects: [Subject]) -> List<Case> {
 
     spec before = all
     for at, time in subject.events {
-      invariant are_by_subject(all) and every case in all { case.subject <= position }
       invariant every each in 0..subjects.size {
         every when: Int {
           count_cases(all, each, when)
