@@ -9,6 +9,7 @@ import ./rules { is_match }
 import ./study { Subject, Tolerance }
 
 const leaf_size = 32
+const max_slots = Size.largest()
 
 // The slots `from..to`.
 pub data Run { from: Size, to: Size }
@@ -102,7 +103,7 @@ fn points_of(subjects: [Subject]) -> List<Point> {
 
 // Puts the points in the tree's order, and returns the tree. Their slots begin at `from`.
 fn arrange(edit points: [Point], from: Size, tolerances: [Tolerance]) -> Node {
-  proved require from + points.size <= Size.largest()
+  proved require from + points.size <= max_slots
   proved require every point in points { point.coordinates.size == tolerances.size }
   decreases points.size
   claim is_permutation(points, old points)

@@ -1,13 +1,14 @@
 // A row of counts that can be changed, added up and searched in logarithmic time.
 
 const block_size = 16
+const max_total = Int.max_value()
 
 // `blocks` has the total of each block of counts. It's absent if they all fit in one block.
 pub type Tally { pub readonly counts: List<Int>, blocks: Box<Tally>? }
   // This limits the depth of the recursions below.
   where if blocks is some(above) { above.counts.size < counts.size / 2 }
   // So no part of the row can overflow when it's added up.
-  claim (every count in @counts { count >= 0 }) and @counts.sum() <= Int.max_value()
+  claim (every count in @counts { count >= 0 }) and @counts.sum() <= max_total
   claim if @blocks is some(blocks) { are_block_totals(blocks.counts, @counts) }
 
 spec fn are_block_totals(totals: [Int], counts: [Int]) -> Bool {
@@ -32,7 +33,7 @@ pub fn Tally.new(size: Size) -> Tally {
 
 pub fn Tally.add(edit self, at: Size, amount: Int) {
   require at < @counts.size
-  proved require @counts[at] + amount >= 0 and @counts.sum() + amount <= Int.max_value()
+  proved require @counts[at] + amount >= 0 and @counts.sum() + amount <= max_total
   claim @counts == (old @counts).with_item_at(at, (old @counts)[at] + amount)
   decreases @counts.size
 

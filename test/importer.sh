@@ -1,0 +1,22 @@
+#!/bin/sh
+# Checks that a program under `must not panic` can call the package. Our own proofs don't show that:
+# they can pass while a precondition that calls a function stops an importer's.
+set -eu
+
+package=$PWD
+program=$(mktemp -d)
+trap 'rm -rf "$program"' EXIT
+cd "$program"
+
+stet new . tool empty
+stet add "$package" local/riskset
+rm -f src/main.tests
+cat > src/main.stet <<'END'
+must not panic
+
+import local/riskset { Design }
+
+fn main() { _ = riskset.sample([], Design { controls_per_case: 1 }, 1) }
+END
+
+stet prove --thorough
