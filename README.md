@@ -61,17 +61,34 @@ Each set is drawn independently, so a subject can be a control more than once. A
 With a million subjects and 50,000 cases, a call takes about 1 to 3 seconds when matching on labels and up to one measure, and 5 to 10 seconds with two or three measures.
 
 ## What's proved
-For every input, if `sample` returns:
+For every input, `sample` finishes without a panic, unless it runs out of memory. It refuses all input that has one of the problems listed above, and no other. A refusal names the first such subject, and a problem that it really has. For all other input:
+
+**The sets**
 - Every control was under observation and event-free at its case's time, and meets the matching rules. Nobody is in a set twice, or is their own control.
 - `candidates` is exactly the number of subjects that qualify, including those that fail later.
 - A set has as many controls as you asked for, unless there are too few candidates. Then, and only then, it's marked short, and it has all of them.
-- Every observed event has exactly one set, and there are no other sets.
+- Every observed event has exactly one set, and there are no other sets. They're in order of time, and then of case.
 - `chosen` lists each subject that's in a set once, and nobody else.
 
-It's also proved that `sample` refuses all input that has one of the problems listed above, and no other.
+**The chances and weights**
+- Every subject has one chance, from 0 to 1. A case's is exactly 1.
+- Anyone else's is 0 if it was never a candidate, and above 0 if it ever was.
+- That chance is what the formula above gives. It can differ from the formula, worked out in floats, by at most 1e-13 for each set for which the subject was a candidate.
+- Nobody whose chance is 0 is chosen. Each weight is 1 over its subject's chance, and is finite and at least 1.
+
+`sample` can't read a clock, a file or anything else but its arguments, which the compiler checks. So the same arguments give the same sample.
+
+### Where the proofs stop
+- The formula is a subject's real chance only if the draws are fair and independent, and that's only tested.
+- The proofs rely on the claims of Stet's own libraries. One of those is assumed, not proved: that a sort only asks for the keys of its own items.
+- Every recursion has a proved limit on its depth, but your program has to leave the call that much stack.
 
 ## What's only tested
-- The chances and weights, against a slow model and against how often each subject is chosen over many seeds.
-- That each candidate is equally likely to be drawn, and that the same seed gives the same sample.
-- The order of the sets, and which subject and reason a refusal names.
-- That a call finishes without a panic. Some indexes and sums inside the package are checked at run time.
+- That the draws are fair and independent. Tests count how often each choice of controls comes up for two cases, how often each part of a pool of 80,000 is drawn from, and how often each subject is chosen over many seeds, with 1, 2, 3, 5 and 9 controls per case.
+- That a candidate of a short set has a chance of exactly 1, and not just within rounding of it.
+- That reordering the subjects doesn't change their chances.
+- That a seed gives the same sample after a change to this package, which only the demo's output checks.
+- The wording of each refusal.
+- That a program which has `must not panic` can call the package (test/importer.sh).
+
+The sets and chances are also compared with a slow model, on up to 80,000 subjects, and test/large.stet checks some of them by brute force on a million. It prints its times, but nothing checks the speed.
