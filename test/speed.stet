@@ -1,6 +1,7 @@
 // Checks that studies which should take about a second don't take minutes. The limit is on CPU
 // time, so the scripts that run beside this one don't count against it.
 
+import random
 import riskset { Design, Period, Subject }
 import tasks
 
@@ -29,6 +30,32 @@ fn long_history_is_quick() -> Bool {
   is_quick("a long history", [machine], Design { controls_per_case: 5 }, 100_000)
 }
 
+// The time should follow the number of periods and events, however they're shared among the
+// subjects. Here they're in no order, and periods overlap and leave gaps.
+fn histories_of_any_length_are_quick() -> Bool {
+  var rng = random.new(1), are_quick = true
+  for length in [5, 500, 500_000] {
+    subjects = List.filled_by(500_000 / length, _ => {
+      periods = List.filled_by(length, _ => {
+        from = rng.below(10 * length)
+        Period { from, through: from + rng.below(10) }
+      })
+
+      Subject { periods, events: List.filled_by(length / 2, _ => periods[rng.below(length)].from) }
+    })
+
+    events = subjects.sum(subject => subject.events.size)
+    for unobserved_events in riskset.Unobserved.all {
+      design = Design { controls_per_case: 1, unobserved_events }
+      name = "histories of {length} periods, with {unobserved_events.name}"
+      if not is_quick(name, subjects, design, events) { are_quick = false }
+    }
+  }
+
+  are_quick
+}
+
 fn main() -> u8 {
-  if long_history_is_quick() { 0 } else { 1 }
+  results = [long_history_is_quick(), histories_of_any_length_are_quick()]
+  if results.has(false) { 1 } else { 0 }
 }
