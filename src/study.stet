@@ -55,10 +55,55 @@ InvalidSubject is Shown {
   }
 }
 
-pub fn Subject.is_observed_at(self, time: Int) -> Bool {
-  claim result == is_observed(self, time)
+// Returns, for each of the subject's events, whether it was under observation at that time. There
+// can be many events and many periods, so it doesn't compare every pair.
+pub fn Subject.observed_flags(self) -> List<Bool> {
+  claim result.size == @events.size
+  claim every at, time in @events { result[at] == is_observed(self, time) }
 
-  @periods.any(period => period.from <= time <= period.through)
+  if @events.is_empty() { return [] }
+  periods = outermost(@periods)
+  @events.map(time => has_time(periods, time))
+}
+
+fn has_time(periods: [Period], time: Int) -> Bool {
+  proved require are_in_order(periods)
+  claim result == covers(periods, time)
+
+  next = periods.partition_point(period => period.through < time)
+  next < periods.size and periods[next].from <= time
+}
+
+// Sorts the periods, and drops each that lies inside an earlier one. So the rest cover the same
+// times, and their ends are in order too.
+fn outermost(periods: [Period]) -> List<Period> {
+  claim are_in_order(result)
+  claim every time: Int { covers(result, time) == covers(periods, time) }
+
+  by_start = periods.sorted_by(period => period.from)
+  var kept = List<Period>()
+  for at, period in by_start {
+    invariant are_in_order(kept)
+    invariant every each in kept { at > 0 and each.from <= by_start[at - 1].from }
+    invariant every time: Int { covers(kept, time) == covers(by_start[..at], time) }
+
+    if kept.last() is some(last) and period.through <= last.through { continue }
+    kept.push(period)
+  }
+
+  kept
+}
+
+spec fn covers(periods: [Period], time: Int) -> Bool {
+  any period in periods { period.from <= time <= period.through }
+}
+
+spec fn are_in_order(periods: [Period]) -> Bool {
+  every i in 0..periods.size {
+    every j in 0..i {
+      periods[j].from <= periods[i].from and periods[j].through <= periods[i].through
+    }
+  }
 }
 
 pub fn validate(subjects: [Subject], design: Design) fails InvalidSubject {
@@ -84,5 +129,5 @@ fn refusal(subject: Subject, label_count: Size, design: Design) -> Reason? {
   }
 
   if design.unobserved_events is :censor { return none }
-  :unobserved_event(try subject.events.first_where(time => not subject.is_observed_at(time)))
+  :unobserved_event(subject.events[try subject.observed_flags().find(false)])
 }

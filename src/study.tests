@@ -24,6 +24,13 @@ test "an event before, between or after the periods is refused unless the design
   validate(subjects, Design { ..design, unobserved_events: :censor })
 }
 
+test "an event is observed if any period has it, however they overlap" (spans: List<(u8, u8)>) {
+  periods = spans.map(((from, length)) => Period { from, through: Int(from) + length / 8 })
+  subject = Subject { periods, events: List.filled_by(290, i => 288 - i) }
+  expect subject.observed_flags()
+    == subject.events.map(time => periods.any(period => period.from <= time <= period.through))
+}
+
 test "a period that ends before it starts is refused" {
   period = Period { from: 4, through: 3 }
   unobserved_events = each(Unobserved.all)

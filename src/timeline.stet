@@ -47,6 +47,7 @@ pub fn cases(subjects: [Subject]) -> List<Case> {
     }
 
     spec before = all
+    was_observed = subject.observed_flags()
     for at, time in subject.events {
       invariant every each in 0..subjects.size {
         every when: Int {
@@ -60,7 +61,7 @@ pub fn cases(subjects: [Subject]) -> List<Case> {
         }
       }
 
-      if subject.is_observed_at(time) { all.push(Case { time, subject: position }) }
+      if was_observed[at] { all.push(Case { time, subject: position }) }
     }
   }
 
