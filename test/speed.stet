@@ -55,7 +55,28 @@ fn histories_of_any_length_are_quick() -> Bool {
   are_quick
 }
 
+// Each subject is watched for a few hours of three years, and one in five fails.
+fn brief_histories_are_quick() -> Bool {
+  var rng = random.new(1)
+  subjects = List.filled_by(300_000, position => {
+    from = rng.below(26_000)
+    through = from + rng.below(5)
+    Subject {
+      periods: [Period { from, through }],
+      events: if position % 5 == 0 { [through] } else { [] },
+      measures: List.filled_by(3, _ => rng.below(1000)),
+    }
+  })
+
+  design = Design { controls_per_case: 5, tolerances: [300, 300, 300] }
+  is_quick("brief histories", subjects, design, 60_000)
+}
+
 fn main() -> u8 {
-  results = [long_history_is_quick(), histories_of_any_length_are_quick()]
+  results = [
+    long_history_is_quick(),
+    histories_of_any_length_are_quick(),
+    brief_histories_are_quick(),
+  ]
   if results.has(false) { 1 } else { 0 }
 }
