@@ -72,11 +72,45 @@ fn brief_histories_are_quick() -> Bool {
   is_quick("brief histories", subjects, design, 60_000)
 }
 
+// Subjects that aren't at risk should add little to each case's cost, whatever keeps them out and
+// however many measures they match on. Every case here is at a time from 1 to 1,000.
+fn absent_subjects_are_quick() -> Bool {
+  present = Subject { periods: [Period { from: 0, through: 1000 }] }
+  case = Subject { ..present, events: List.filled_by(1000, at => at + 1) }
+  (before, after) = (Period { from: -9, through: 0 }, Period { from: 1001, through: 1009 })
+  absent = [
+    Subject { periods: [before] },
+    Subject { periods: [after] },
+    Subject { periods: [before, after] },
+    Subject { ..present, events: [-1] },
+  ]
+
+  var rng = random.new(1), are_quick = true
+  for measure_count in [1, 2, 4, 8] {
+    subjects = List.filled_by(300_000, position => Subject {
+      ..if position < 50 { case } else if position < 100 { present } else { absent[position % 4] },
+      measures: List.filled_by(measure_count, _ => rng.below(1000)),
+    })
+
+    design = Design {
+      controls_per_case: 5,
+      tolerances: List.filled(measure_count, 300),
+      unobserved_events: :censor,
+    }
+
+    name = "absent subjects, with {measure_count.with_noun("measure", "measures")}"
+    if not is_quick(name, subjects, design, 50_000) { are_quick = false }
+  }
+
+  are_quick
+}
+
 fn main() -> u8 {
   results = [
     long_history_is_quick(),
     histories_of_any_length_are_quick(),
     brief_histories_are_quick(),
+    absent_subjects_are_quick(),
   ]
   if results.has(false) { 1 } else { 0 }
 }
