@@ -106,7 +106,7 @@ pub fn sample(subjects: [Subject], design: Design, seed: Int) -> Sample fails In
 
     // The case's own event has ended its risk by now, so it isn't among its candidates.
     sweep.advance_to(case.time)
-    pool = Pool.new(index.matches(slot_of[case.subject]), sweep.at_risk)
+    pool = Pool.new(index.matches(slot_of[case.subject], sweep.at_risk), sweep.at_risk)
     proof pool_has_the_candidates(pool, sweep.at_risk.counts, index.order, subjects, design, case)
 
     slots = pool.draw(edit rng, min(design.controls_per_case, pool.size), sweep.at_risk)

@@ -7,6 +7,7 @@ part matching_proofs
 
 import ./rules { is_match }
 import ./study { Subject, Tolerance }
+import ./tally { Tally }
 
 const leaf_size = 32
 const max_slots = Size.largest()
@@ -71,15 +72,18 @@ pub fn Index.new(subjects: [Subject], measure_tolerances: [Tolerance]) -> Index 
   Index { order, columns, tolerances, root }
 }
 
-// Returns the slots of all the subjects that match the one in `slot`, including its own. The runs
-// are in order, and don't overlap.
-pub fn Index.matches(self, slot: Size) -> List<Run> {
+// Of the slots that are at risk, the result has just those that match the one in `slot`. It may
+// have others that aren't at risk. The runs are in order, and don't overlap.
+pub fn Index.matches(self, slot: Size, at_risk: Tally) -> List<Run> {
   require slot < @order.size
+  proved require at_risk.counts.size == @order.size
   claim are_ordered(result, @order.size)
-  claim every other in 0..@order.size { covers(result, other) == @are_near(other, slot) }
+  claim every other in 0..@order.size {
+    if at_risk.counts[other] > 0 { covers(result, other) == @are_near(other, slot) }
+  }
 
   var runs = List<Run>()
-  @search(@root, @columns.map(column => column[slot]), edit runs)
+  @search(@root, @columns.map(column => column[slot]), at_risk, edit runs)
   runs
 }
 
@@ -157,30 +161,79 @@ fn widest_axis(extents: [Extent], tolerances: [Tolerance]) -> Size? {
   widest
 }
 
-// Adds the node's slots whose points are within tolerance of `center`.
-fn Index.search(self, node: Node, center: [Int], edit runs: List<Run>) {
+// Adds the node's slots that are at risk and within tolerance of `center`.
+fn Index.search(self, node: Node, center: [Int], at_risk: Tally, edit runs: List<Run>) {
   proved require bounds_columns(node, @columns) and node.run.to <= @order.size
   proved require center.size == @tolerances.size and are_ordered(runs, node.run.from)
+  proved require at_risk.counts.size == @order.size
   claim are_ordered(runs, node.run.to)
-  claim every slot in 0..@order.size {
-    covers(runs, slot)
-      == (covers(old runs, slot)
-        or (node.run.from <= slot < node.run.to and @is_within(slot, center)))
-  }
-
+  claim @adds_matches(old runs, runs, node.run, center, at_risk.counts)
   decreases node.run.size()
 
   match overlap(node.extents, center, @tolerances) {
     :outside => {}
     :inside => add_run(edit runs, node.run)
+    // Without this, each case would pay for all the subjects that have left or are yet to come.
+    :partial if at_risk.is_zero_between(node.run.from, node.run.to) => {}
     :partial => if node.halves is some(halves) {
-      @search(halves.left, center, edit runs)
-      @search(halves.right, center, edit runs)
+      @search(halves.left, center, at_risk, edit runs)
+      @search(halves.right, center, at_risk, edit runs)
     } else {
-      for slot in node.run.from..node.run.to {
-        if @is_near(slot, center) { add_run(edit runs, Run { from: slot, to: slot + 1 }) }
-      }
+      @search_leaf(node.run, center, at_risk, edit runs)
     }
+  }
+}
+
+fn Index.search_leaf(self, leaf: Run, center: [Int], at_risk: Tally, edit runs: List<Run>) {
+  proved require leaf.from <= leaf.to <= @order.size and at_risk.counts.size == @order.size
+  proved require center.size == @tolerances.size and are_ordered(runs, leaf.from)
+  claim are_ordered(runs, leaf.to)
+  claim @adds_matches(old runs, runs, leaf, center, at_risk.counts)
+
+  counts = @counts_within(leaf, center, at_risk)
+  for slot in leaf.from..leaf.to {
+    if counts[slot - leaf.from] > 0 { add_run(edit runs, Run { from: slot, to: slot + 1 }) }
+  }
+}
+
+// Returns the run's counts, with 0 for each slot that isn't within tolerance of `center`.
+fn Index.counts_within(self, run: Run, center: [Int], at_risk: Tally) -> List<Int> {
+  proved require run.from <= run.to <= @order.size and at_risk.counts.size == @order.size
+  proved require center.size == @tolerances.size
+  claim result.size == run.size()
+  claim every slot in run.from..run.to {
+    result[slot - run.from] == if @is_within(slot, center) { at_risk.counts[slot] } else { 0 }
+  }
+
+  var counts = copy at_risk.counts[run.from..run.to]
+  for axis, tolerance in @tolerances {
+    invariant counts.size == run.size()
+    invariant every slot in run.from..run.to {
+      is_near = every done in 0..axis {
+        -@tolerances[done] <= @columns[done][slot] - center[done] <= @tolerances[done]
+      }
+
+      counts[slot - run.from] == if is_near { at_risk.counts[slot] } else { 0 }
+    }
+
+    clear_distant(edit counts, @columns[axis][run.from..run.to], center[axis], tolerance)
+  }
+
+  counts
+}
+
+// Sets each count to 0 if its coordinate is too far from `center`. Whether it is can't be
+// predicted, so this takes no branch on it.
+simd fn clear_distant(edit counts: [Int], coordinates: [Int], center: Int, tolerance: Tolerance) {
+  require coordinates.size == counts.size
+  claim every at, coordinate in coordinates {
+    counts[at] == if -tolerance <= coordinate - center <= tolerance { (old counts)[at] } else { 0 }
+  }
+
+  // No coordinate is beyond an Int's range, so stopping the bounds there changes no answer.
+  (low, high) = (center.saturating_sub(tolerance), center.saturating_add(tolerance))
+  for at, coordinate in coordinates {
+    counts[at] = if (low <= coordinate) & (coordinate <= high) { counts[at] } else { 0 }
   }
 }
 
@@ -210,17 +263,6 @@ fn overlap(extents: [Extent], center: [Int], tolerances: [Tolerance]) -> Overlap
   }
 
   if is_inside { :inside } else { :partial }
-}
-
-fn Index.is_near(self, slot: Size, center: [Int]) -> Bool {
-  proved require slot < @order.size and center.size == @tolerances.size
-  claim result == @is_within(slot, center)
-
-  for axis, tolerance in @tolerances {
-    if (i128(@columns[axis][slot]) - center[axis]).abs() > tolerance { return false }
-  }
-
-  true
 }
 
 fn add_run(edit runs: List<Run>, run: Run) {

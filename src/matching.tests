@@ -4,10 +4,17 @@ fn subject_with(take labels: List<Text>, take measures: List<Int>) -> Subject {
   Subject { periods: [], labels, measures }
 }
 
+fn all_at_risk(size: Size) -> Tally {
+  var at_risk = Tally.new(size)
+  for slot in 0..size { at_risk.add(slot, 1) }
+
+  at_risk
+}
+
 // Returns the subjects that the index says match this one, in order.
 fn Index.matches_of(self, subject: Size) -> List<Size> {
   slot = @order.find(subject) else panic("every subject has a slot")
-  @matches(slot).flat_map(run => @order[run.from..run.to].list()).sorted()
+  @matches(slot, all_at_risk(@order.size)).flat_map(run => @order[run.from..run.to].list()).sorted()
 }
 
 test "labels have to be the same, each in its own place" {
@@ -55,11 +62,32 @@ test "it finds the same matches as comparing every pair" (seed: u32, size: u8) {
   }
 }
 
+test "leaving out those that aren't at risk loses no match that is" (seed: u32) {
+  var rng = random.new(seed), at_risk = Tally.new(600)
+  subjects = List.filled_by(600, _ => subject_with([], List.filled_by(3, _ => rng.below(20))))
+  index = Index.new(subjects, [6, 6, 6])
+  one_in = each(2, 20, 200)
+  for slot in 0..600 { at_risk.add(slot, Int(rng.below(one_in) == 0)) }
+
+  case = Size(rng.below(600))
+  found = index.matches(case, at_risk)
+  center = subjects[index.order[case]].measures
+  for slot, subject in index.order {
+    if at_risk.counts[slot] == 0 { continue }
+    is_close = every axis, measure in subjects[subject].measures {
+      (measure - center[axis]).abs() <= 6
+    }
+
+    expect found.any(run => run.from <= slot < run.to) == is_close
+  }
+}
+
 test "matches on labels alone, or on one measure, are a single run" {
   var rng = random.new(1)
   by_label = Index.new(List.filled_by(500, _ => subject_with(["{rng.below(9)}"], [])), [])
   by_measure = Index.new(List.filled_by(500, _ => subject_with([], [rng.below(99)])), [7])
+  at_risk = all_at_risk(500)
   for slot in 0..500 {
-    expect by_label.matches(slot).size == 1 and by_measure.matches(slot).size == 1
+    expect by_label.matches(slot, at_risk).size == 1 and by_measure.matches(slot, at_risk).size == 1
   }
 }

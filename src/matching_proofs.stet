@@ -10,6 +10,23 @@ spec fn Index.is_within(self, slot: Int, center: [Int]) -> Bool {
   }
 }
 
+// Whether, of the slots at risk, `after` has those of `before` and the matches in `run`.
+spec fn Index.adds_matches(
+  self,
+  before: [Run],
+  after: [Run],
+  run: Run,
+  center: [Int],
+  counts: [Int],
+) -> Bool {
+  every slot, count in counts {
+    if count > 0 {
+      covers(after, slot)
+        == (covers(before, slot) or (run.from <= slot < run.to and @is_within(slot, center)))
+    }
+  }
+}
+
 spec fn first_with(subjects: [Subject], labels: [Text]) -> Int {
   subjects.find_where(subject => subject.labels == labels) else -1
 }

@@ -47,9 +47,24 @@ pub fn Tally.add(edit self, at: Size, amount: Int) {
 pub fn Tally.total_between(self, from: Size, to: Size) -> Int {
   require from <= to <= @counts.size
   claim result == @counts[from..to].sum()
+  decreases @counts.size
 
-  if to - from <= block_size { return @add_up(from, to) }
-  @total_before(to) - @total_before(from)
+  if to - from <= 2 * block_size { return @add_up(from, to) }
+  blocks = @blocks else return @add_up(from, to)
+  (first_block, end_block) = (from.ceil_div(block_size), to / block_size)
+  proof part_is_within_whole(@counts, from, to)
+  prove blocks.counts[first_block..end_block].sum()
+    == @counts[first_block * block_size..end_block * block_size].sum()
+  @add_up(from, first_block * block_size)
+    + blocks.total_between(first_block, end_block)
+    + @add_up(end_block * block_size, to)
+}
+
+pub fn Tally.is_zero_between(self, from: Size, to: Size) -> Bool {
+  require from <= to <= @counts.size
+  claim result == every at in from..to { @counts[at] == 0 }
+
+  @total_between(from, to) == 0
 }
 
 pub fn Tally.total_before(self, to: Size) -> Int {
