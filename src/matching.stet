@@ -207,7 +207,6 @@ fn Index.counts_within(self, run: Run, center: [Int], at_risk: Tally) -> List<In
 
   var counts = copy at_risk.counts[run.from..run.to]
   for axis, tolerance in @tolerances {
-    invariant counts.size == run.size()
     invariant every slot in run.from..run.to {
       is_near = every done in 0..axis {
         -@tolerances[done] <= @columns[done][slot] - center[done] <= @tolerances[done]

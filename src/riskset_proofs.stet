@@ -143,6 +143,7 @@ proof fn error_grows_by_a_draw(
   require (1.0 - before - missed).abs() <= F64(draws) * 1e-13
   claim (1.0 - after - now_missed).abs() <= F64(draws + 1) * 1e-13
 
+  // Multiplying by 1 - share can't enlarge the error so far.
   scaling_keeps_error(1.0 - before, missed, 1.0 - share, F64(draws) * 1e-13)
 }
 

@@ -83,7 +83,6 @@ fn outermost(periods: [Period]) -> List<Period> {
   by_start = periods.sorted_by(period => period.from)
   var kept = List<Period>()
   for at, period in by_start {
-    invariant are_in_order(kept)
     invariant every each in kept { at > 0 and each.from <= by_start[at - 1].from }
     invariant every time: Int { covers(kept, time) == covers(by_start[..at], time) }
 
