@@ -1,9 +1,10 @@
 # Notes
 
 ## Open questions
-- **Ties.** If two subjects have events at the same time, may one be the other's control? We say no, since it isn't event-free at that time. With coarse times, such as months, this makes the pools a little smaller.
-- **Repeat events.** Does a subject's second failure get a set? We say yes ("for each failure or departure"). Its controls still have to be event-free, so a subject is never a control after its first event, even if it leaves and comes back.
+- **Ties.** If two subjects have events at the same time, may one be the other's control? We say no, since it isn't event-free at that time. With coarse times, such as months, this overstates a risk when many fail at once (README.md has figures). The alternative is to let tied cases be each other's controls.
+- **Repeat events.** Does a subject's second failure get a set? We say yes ("for each failure or departure"). Its controls still have to be event-free, so a subject is never a control after its first event, even if it leaves and comes back. **This can badly overstate a risk,** with no warning from the call: a true ratio of 2 came out as 3.3. The alternatives are to give only first events a set, or to let a subject be a control again after an event. Should one of those be the default?
 - **Events that nobody observed.** What if an event is outside all of its subject's periods? We refuse the input, since that's usually a mistake in the data. The caller can choose instead that such an event gets no set and only ends the subject's time at risk.
+- **Subjects that no weight stands for.** With tight matching, many subjects are never candidates, so the weights add up to much less than the population. Only `chances` shows it. Should the sample report their number too?
 
 ## Rules that must always hold
 1. Every control was under observation and event-free at its case's time, and meets the matching rules.

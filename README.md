@@ -38,7 +38,7 @@ Subjects are referred to by their positions in your list. Times and measures are
 | Field | Meaning |
 |-|-|
 | `Subject.periods` | When it was under observation. **Both ends are included,** so the `(start, stop]` of survival software is `from: start + 1, through: stop`. Periods can overlap, have gaps and be in any order. |
-| `Subject.events` | When it failed or departed. Each event gets a set. To study only first events, as is usual, list only those. |
+| `Subject.events` | When it failed or departed. Each event gets a set. To study only first events, as is usual, **list only those** (see below). |
 | `Subject.labels` | Traits that a control has to share with its case, spelled exactly the same. Every subject needs the same number of them. |
 | `Subject.measures` | Traits in which a control has to be near its case, one for each tolerance. |
 | `Design.controls_per_case` | How many controls to draw, at least 1. |
@@ -47,7 +47,11 @@ Subjects are referred to by their positions in your list. Times and measures are
 
 A subject is at risk while it's under observation and *before* its first event. So one that fails later can be a control, and two that fail at the same time can't be each other's. To treat a repaired machine as new, enter each of its runs as a separate subject.
 
-`sample` fails with `InvalidSubject { subject, reason }` for a period that ends before it starts, a wrong number of labels or measures, or a refused event.
+Both rules can make a risk look larger than it is. In simulations of a trait that doubles the rate of failure, the sets put the ratio at 2.0 with first events and few ties, but at:
+- **3.3 with repeat events listed,** at 1.5 events a subject. Those that have failed go on being cases, but are never controls.
+- **2.25 with many ties,** where over a tenth of the subjects left each month. Use the finest times that you have.
+
+`sample` fails with `InvalidSubject { subject, reason }` for a period that ends before it starts, a wrong number of labels or measures, or a refused event. Building a `Design` with no controls or a negative tolerance panics in your own code, so check numbers from outside first.
 
 ## What you get
 | Field | Meaning |
@@ -58,7 +62,14 @@ A subject is at risk while it's under observation and *before* its first event. 
 
 Each set is drawn independently, so a subject can be a control more than once. A case's chance is 1. Anyone else's is `1 - ∏(1 - controls / candidates)`, over the sets for which it was a candidate (Samuelsen, 1997). The weights let you reuse the chosen subjects outside their own sets. They can't stand for a subject whose chance is 0, so count those if your matching is tight.
 
-With a million subjects and 50,000 cases, a call takes about 1 to 3 seconds when matching on labels and up to one measure, and 5 to 10 seconds with two or three measures.
+With a million subjects and 50,000 cases, a call takes about this long. Here a tight tolerance is a tenth of its measure's range, and a loose one is three tenths.
+
+| Matching on | Seconds |
+|-|-|
+| Labels, and up to one measure | 1 to 3 |
+| Two or three tight measures | 5 to 10 |
+| Three to five loose measures, with 800 subjects at risk at a time | 10 |
+| Two, three or five loose measures, with a quarter of the subjects at risk at a time | 15, 40 or 65 |
 
 ## What's proved
 For every input, `sample` finishes without a panic, unless it runs out of memory. It refuses all input that has one of the problems listed above, and no other. A refusal names the first such subject, and a problem that it really has. For all other input:
@@ -91,4 +102,4 @@ For every input, `sample` finishes without a panic, unless it runs out of memory
 - The wording of each refusal.
 - That a program which has `must not panic` can call the package (test/importer.sh).
 
-The sets and chances are also compared with a slow model, on up to 80,000 subjects, and test/large.stet checks some of them by brute force on a million. It prints its times, but nothing checks the speed.
+The sets and chances are also compared with a slow model, on up to 80,000 subjects, and test/large.stet checks some of them by brute force on a million. test/speed.stet checks that neither long histories nor subjects that aren't at risk make a call slow. Nothing checks the times in the table above.
