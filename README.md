@@ -38,17 +38,18 @@ Subjects are referred to by their positions in your list. Times and measures are
 | Field | Meaning |
 |-|-|
 | `Subject.periods` | When it was under observation. **Both ends are included,** so the `(start, stop]` of survival software is `from: start + 1, through: stop`. Periods can overlap, have gaps and be in any order. |
-| `Subject.events` | When it failed or departed. Each event gets a set. To study only first events, as is usual, **list only those** (see below). |
+| `Subject.events` | When it failed or departed. List them all, in any order. The earliest is its *first event*, whether or not it was observed. Every other is a *repeat*, including a second listing of the same time. |
 | `Subject.labels` | Traits that a control has to share with its case, spelled exactly the same. Every subject needs the same number of them. |
 | `Subject.measures` | Traits in which a control has to be near its case, one for each tolerance. |
 | `Design.controls_per_case` | How many controls to draw, at least 1. |
 | `Design.tolerances` | For each measure, the greatest difference allowed, which can be 0. |
-| `Design.unobserved_events` | What to do about an event outside all of its subject's periods. The default is `:refuse`. With `:censor` it gets no set, but still ends the subject's time at risk. |
+| `Design.unobserved_events` | What to do about an event outside all of its subject's periods. The default is `:refuse`. With `:censor` it gets no set, but still ends the subject's time at risk. This applies to repeats too. |
+| `Design.repeat_events` | What to do about repeats. The default is `:skip`: only first events get sets, just as if you had listed only those. With `:include` every observed event gets a set, which **can overstate a risk** (see below). |
 
 A subject is at risk while it's under observation and *before* its first event. So one that fails later can be a control, and two that fail at the same time can't be each other's. To treat a repaired machine as new, enter each of its runs as a separate subject.
 
-Both rules can make a risk look larger than it is. In simulations of a trait that doubles the rate of failure, the sets put the ratio at 2.0 with first events and few ties, but at:
-- **3.3 with repeat events listed,** at 1.5 events a subject. Those that have failed go on being cases, but are never controls.
+Including repeats can make a risk look larger than it is, and so can ties. In simulations of a trait that doubles the rate of failure, the sets put the ratio at 2.0 with first events and few ties, but at:
+- **3.3 with `repeat_events: :include`,** at 1.5 events a subject. Those that have failed go on being cases, but are never controls.
 - **2.25 with many ties,** where over a tenth of the subjects left each month. Use the finest times that you have.
 
 `sample` fails with `InvalidSubject { subject, reason }` for a period that ends before it starts, a wrong number of labels or measures, or a refused event. Building a `Design` with no controls or a negative tolerance panics in your own code, so check numbers from outside first.
@@ -56,7 +57,7 @@ Both rules can make a risk look larger than it is. In simulations of a trait tha
 ## What you get
 | Field | Meaning |
 |-|-|
-| `sets` | For each event, in order of time: its `time`, `case` and `controls`, how many `candidates` there were, and `is_short`. A short set has all of its candidates, which may be none. |
+| `sets` | For each event that gets a set, in order of time: its `time`, `case` and `controls`, how many `candidates` there were, and `is_short`. A short set has all of its candidates, which may be none. |
 | `chosen` | Each `subject` whose history you need, once, with a `weight` of 1 over its chance. |
 | `chances` | Every subject's overall chance of being chosen. |
 

@@ -12,7 +12,7 @@ import ./src/chance { has_gained, is_chance, scaling_keeps_error }
 import ./src/matching { Index, is_ordering }
 import ./src/odds { levels, levels_are_few }
 import ./src/pool { Pool, is_member, members_before }
-import ./src/rules { is_at_risk, is_first_problem, is_match, is_usable, observed_events_at }
+import ./src/rules { is_at_risk, is_first_problem, is_match, is_usable, sets_due_at }
 import ./src/study
 import ./src/sweep { Sweep }
 import ./src/timeline { Case, count_cases }
@@ -23,6 +23,7 @@ pub type Design = study.Design
 pub type ControlCount = study.ControlCount
 pub type Tolerance = study.Tolerance
 pub type Unobserved = study.Unobserved
+pub type Repeats = study.Repeats
 pub type InvalidSubject = study.InvalidSubject
 pub type Reason = study.Reason
 
@@ -45,7 +46,7 @@ pub data Chosen {
 }
 
 pub data Sample {
-  // One for each observed event, in order of time and then of case.
+  // One for each observed event that isn't a skipped repeat, in order of time and then of case.
   sets: List<MatchedSet>,
   // The histories to examine. Each subject that's in any set is here once, in order of position.
   chosen: List<Chosen>,
@@ -54,7 +55,8 @@ pub data Sample {
   chances: List<F64>,
 }
 
-// Draws controls for every observed event. The same arguments always give the same sample.
+// Draws controls for each observed first event, and for observed repeats if the design includes
+// them. The same arguments always give the same sample.
 pub fn sample(subjects: [Subject], design: Design, seed: Int) -> Sample fails InvalidSubject
     uses nothing {
   claim terminates
@@ -63,9 +65,10 @@ pub fn sample(subjects: [Subject], design: Design, seed: Int) -> Sample fails In
     is_first_problem(subject, reason, subjects, design)
   }
 
-  // Every observed event has one set, with the right number of controls, and they all qualify.
+  // Every event that's due a set has one, and there are no others. Each set has the right number of
+  // controls, and they all qualify.
   claim if succeeds {
-    has_a_set_for_each_event(result.sets, subjects)
+    has_the_sets_due(result.sets, subjects, design)
       and every set in result.sets { follows_the_rules(set, subjects, design) }
   }
 
@@ -92,7 +95,7 @@ pub fn sample(subjects: [Subject], design: Design, seed: Int) -> Sample fails In
   index = Index.new(subjects, design.tolerances)
   proof ordering_is_complete(index.order, subjects.size)
   slot_of = inverse(index.order)
-  cases = timeline.cases(subjects)
+  cases = timeline.cases(subjects, design.repeat_events)
 
   var sweep = Sweep.new(timeline.changes(subjects, index.order), subjects.size)
   var rng = random.new(seed), sets = List<MatchedSet>()
@@ -264,10 +267,10 @@ spec fn has_every_candidate(
   }
 }
 
-spec fn has_a_set_for_each_event(sets: [MatchedSet], subjects: [Subject]) -> Bool {
+spec fn has_the_sets_due(sets: [MatchedSet], subjects: [Subject], design: Design) -> Bool {
   every position, subject in subjects {
     every time: Int {
-      count_sets(sets, position, time) == observed_events_at(subject, time)
+      count_sets(sets, position, time) == sets_due_at(subject, time, design.repeat_events)
     }
   }
 }

@@ -29,14 +29,15 @@ test "subjects that fail at the same time aren't each other's controls" {
   expect everyone([observed(0, 9, [3]), observed(0, 9, [3]), observed(0, 9)]) == [[2], [2]]
 }
 
-test "a repeat failure gets a set, but its subject isn't a control in between" {
+test "an included repeat gets a set, but its subject isn't a control in between" {
   subjects = [observed(0, 9, [7, 2]), observed(0, 9, [5]), observed(0, 9)]
-  expect everyone(subjects) == [[1, 2], [2], [2]]
+  design = Design { controls_per_case: 99, repeat_events: :include }
+  expect sample(subjects, design, 1).sets.map(set => set.controls) == [[1, 2], [2], [2]]
 }
 
-test "an event that's listed twice gets two sets, and gives its candidates two chances" {
+test "with repeats, an event that's listed twice gets two sets, and gives two chances" {
   subjects = [observed(0, 9, [3, 3]), observed(0, 9), observed(0, 9)]
-  drawn = sample(subjects, Design { controls_per_case: 1 }, 1)
+  drawn = sample(subjects, Design { controls_per_case: 1, repeat_events: :include }, 1)
   expect drawn.sets.map(set => set.time) == [3, 3]
   expect drawn.chances == [1.0, 0.75, 0.75]
 }
@@ -107,7 +108,7 @@ test "a subject's chance grows with each draw that it's a candidate for" {
 
 test "a history is listed once, however many sets it's in" {
   subjects = [observed(0, 9), observed(0, 9, [4]), observed(7, 9), observed(0, 9, [2, 3])]
-  drawn = sample(subjects, Design { controls_per_case: 2 }, 1)
+  drawn = sample(subjects, Design { controls_per_case: 2, repeat_events: each(Repeats.all) }, 1)
   expect drawn.chosen.map(chosen => chosen.subject) == [0, 1, 3]
   expect drawn.chosen.all(chosen => chosen.weight == 1.0)
 }

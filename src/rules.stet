@@ -1,6 +1,6 @@
 // The rules in the words of the spec. The claims are written in these terms, and no code uses them.
 
-import ./study { Design, Reason, Subject, Tolerance }
+import ./study { Design, Reason, Repeats, Subject, Tolerance }
 
 pub spec fn is_observed(subject: Subject, time: Int) -> Bool {
   any period in subject.periods { period.from <= time <= period.through }
@@ -12,6 +12,18 @@ pub spec fn is_event_free(subject: Subject, time: Int) -> Bool {
 
 pub spec fn observed_events_at(subject: Subject, time: Int) -> Int {
   if is_observed(subject, time) { subject.events.count(event => event == time) } else { 0 }
+}
+
+pub spec fn is_first_event(subject: Subject, time: Int) -> Bool {
+  subject.events.has(time) and every event in subject.events { event >= time }
+}
+
+// The number of the subject's events at this time that get a set.
+pub spec fn sets_due_at(subject: Subject, time: Int, repeat_events: Repeats) -> Int {
+  match repeat_events {
+    :skip => Int(is_first_event(subject, time) and is_observed(subject, time))
+    :include => observed_events_at(subject, time)
+  }
 }
 
 pub spec fn is_at_risk(subject: Subject, time: Int) -> Bool {

@@ -25,11 +25,17 @@ pub type Tolerance = Int where it >= 0
 // gets no set, but its subject is no longer event-free from then on.
 pub type Unobserved = refuse | censor
 
+// What to do about a repeat, which is any of a subject's events but its earliest. With `include`,
+// each that was observed gets a set. That overstates a risk, since a subject that has failed then
+// goes on being a case but is never a control.
+pub type Repeats = skip | include
+
 pub data Design {
   controls_per_case: ControlCount,
   // For each measure, the most that a control's may differ from its case's.
   tolerances: List<Tolerance> = [],
   unobserved_events: Unobserved = :refuse,
+  repeat_events: Repeats = :skip,
 }
 
 // The first subject whose data can't be used, and why.

@@ -1,9 +1,9 @@
 // Turns the subjects' histories into the two lists that a sweep through time follows.
 
-import ./rules { has_forward_periods, is_at_risk, is_event_free, is_observed, observed_events_at }
-import ./study { Period, Subject }
+import ./rules { has_forward_periods, is_at_risk, is_event_free, is_observed, sets_due_at }
+import ./study { Period, Repeats, Subject }
 
-// An observed event, which needs controls.
+// An observed event that needs controls.
 pub data Case { time: Int, subject: Size }
 
 // At `time`, the subject in `slot` begins (a step of 1) or has ended (-1) a stretch at risk. Since
@@ -12,7 +12,7 @@ pub data Change { time: Int, slot: Size, step: Step }
 type Step = Int where -1 <= it <= 1
 
 // Returns the cases in order of time, and then of subject.
-pub fn cases(subjects: [Subject]) -> List<Case> {
+pub fn cases(subjects: [Subject], repeat_events: Repeats) -> List<Case> {
   claim every i in 0..result.size {
     every j in 0..i {
       result[j].time < result[i].time
@@ -26,7 +26,7 @@ pub fn cases(subjects: [Subject]) -> List<Case> {
 
   claim every position, subject in subjects {
     every time: Int {
-      count_cases(result, position, time) == observed_events_at(subject, time)
+      count_cases(result, position, time) == sets_due_at(subject, time, repeat_events)
     }
   }
 
@@ -42,26 +42,33 @@ pub fn cases(subjects: [Subject]) -> List<Case> {
     invariant every each in 0..subjects.size {
       every time: Int {
         count_cases(all, each, time)
-          == if each < position { observed_events_at(subjects[each], time) } else { 0 }
+          == if each < position { sets_due_at(subjects[each], time, repeat_events) } else { 0 }
       }
     }
 
     spec before = all
     was_observed = subject.observed_flags()
+
+    // This is a position and not a time, since a second listing of the earliest time is a repeat.
+    first = subject.events.find_min_by(time => time)
     for at, time in subject.events {
       invariant every each in 0..subjects.size {
         every when: Int {
           count_cases(all, each, when)
             == count_cases(before, each, when)
               + if each == position and is_observed(subject, when) {
-                subject.events[..at].count(event => event == when)
+                match repeat_events {
+                  :skip => Int(first is some(i) and i < at and subject.events[i] == when)
+                  :include => subject.events[..at].count(event => event == when)
+                }
               } else {
                 0
               }
         }
       }
 
-      if was_observed[at] { all.push(Case { time, subject: position }) }
+      gets_a_set = first == at or repeat_events is :include
+      if was_observed[at] and gets_a_set { all.push(Case { time, subject: position }) }
     }
   }
 

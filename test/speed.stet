@@ -27,7 +27,8 @@ fn long_history_is_quick() -> Bool {
     events: List.filled_by(100_000, fault => 50 * fault + 5),
   }
 
-  is_quick("a long history", [machine], Design { controls_per_case: 5 }, 100_000)
+  design = Design { controls_per_case: 5, repeat_events: :include }
+  is_quick("a long history", [machine], design, 100_000)
 }
 
 // The time should follow the number of periods and events, however they're shared among the
@@ -46,9 +47,12 @@ fn histories_of_any_length_are_quick() -> Bool {
 
     events = subjects.sum(subject => subject.events.size)
     for unobserved_events in riskset.Unobserved.all {
-      design = Design { controls_per_case: 1, unobserved_events }
-      name = "histories of {length} periods, with {unobserved_events.name}"
-      if not is_quick(name, subjects, design, events) { are_quick = false }
+      for repeat_events in riskset.Repeats.all {
+        design = Design { controls_per_case: 1, unobserved_events, repeat_events }
+        name = "histories of {length} periods, with {unobserved_events} and {repeat_events}"
+        set_count = if repeat_events is :include { events } else { subjects.size }
+        if not is_quick(name, subjects, design, set_count) { are_quick = false }
+      }
     }
   }
 
@@ -96,6 +100,7 @@ fn absent_subjects_are_quick() -> Bool {
       controls_per_case: 5,
       tolerances: List.filled(measure_count, 300),
       unobserved_events: :censor,
+      repeat_events: :include,
     }
 
     name = "absent subjects, with {measure_count.with_noun("measure", "measures")}"

@@ -31,9 +31,10 @@ test "every part of a huge pool is drawn from equally" {
   set_time_limit(120s)
   case = Subject { ..always, events: List.filled_by(2000, time => time) }
   subjects = List.filled(80_000, always) + [case]
+  design = Design { controls_per_case: 10, repeat_events: :include }
 
   var by_stretch = List.filled(20, 0), by_remainder = List.filled(20, 0)
-  for set in riskset.sample(subjects, Design { controls_per_case: 10 }, 1).sets {
+  for set in riskset.sample(subjects, design, 1).sets {
     for control in set.controls {
       by_stretch[control / 4000] += 1
       by_remainder[control % 20] += 1

@@ -2,7 +2,7 @@
 // it.
 
 import random { Rng }
-import riskset { Design, Period, Subject, Tolerance }
+import riskset { Design, Period, Repeats, Subject, Tolerance }
 
 fn was_present(subject: Subject, time: Int) -> Bool {
   subject.periods.any(period => period.from <= time and time <= period.through)
@@ -35,13 +35,25 @@ fn observed_events(subjects: [Subject]) -> List<(Int, Size)> {
   events.sorted()
 }
 
+fn with_first_events_only(subjects: [Subject]) -> List<Subject> {
+  subjects.map(subject => Subject { ..subject, events: subject.events.sorted().first_items(1) })
+}
+
+fn events_with_sets(subjects: [Subject], design: Design) -> List<(Int, Size)> {
+  match design.repeat_events {
+    :skip => observed_events(with_first_events_only(subjects))
+    :include => observed_events(subjects)
+  }
+}
+
 // Times and traits have few values, so that ties, gaps and overlaps are all common.
-fn random_study(edit rng: Rng, size: Size) -> (List<Subject>, Design) {
+fn random_study(edit rng: Rng, size: Size, repeat_events: Repeats) -> (List<Subject>, Design) {
   label_count = rng.below(3)
   design = Design {
     controls_per_case: 1 + rng.below(4),
     tolerances: List.filled_by(rng.below(4), _ => Tolerance(rng.below(7))),
     unobserved_events: :censor,
+    repeat_events,
   }
 
   subjects = List.filled_by(size, _ => Subject {
@@ -59,7 +71,7 @@ fn random_study(edit rng: Rng, size: Size) -> (List<Subject>, Design) {
 
 fn expect_agreement(subjects: [Subject], design: Design, seed: Int) {
   sample = riskset.sample(subjects, design, seed)
-  expect sample.sets.map(set => (set.time, set.case)) == observed_events(subjects)
+  expect sample.sets.map(set => (set.time, set.case)) == events_with_sets(subjects, design)
 
   var missed = List.filled(subjects.size, 1.0), in_a_set = Set<Size>()
   for set in sample.sets {
@@ -91,13 +103,13 @@ fn expect_agreement(subjects: [Subject], design: Design, seed: Int) {
 
 test "small studies agree with the model" (seed: u32, size: u8) {
   var rng = random.new(seed)
-  (subjects, design) = random_study(edit rng, Size(size) / 4)
+  (subjects, design) = random_study(edit rng, Size(size) / 4, each(Repeats.all))
   expect_agreement(subjects, design, seed)
 }
 
 test "studies that need deep trees agree with the model" {
   var rng = random.new(each(0..6))
-  (subjects, design) = random_study(edit rng, 700)
+  (subjects, design) = random_study(edit rng, 700, each(Repeats.all))
   expect_agreement(subjects, design, 1)
 }
 
@@ -120,12 +132,25 @@ test "a subject that's a candidate thousands of times agrees with the model" {
   always = Subject { periods: [Period { from: 0, through: 9999 }] }
   subjects =
     List.filled(300, always) + [Subject { ..always, events: List.filled_by(2000, i => i / 2) }]
-  expect_agreement(subjects, Design { controls_per_case: 1 }, 1)
+  expect_agreement(subjects, Design { controls_per_case: 1, repeat_events: :include }, 1)
+}
+
+test "skipping repeats is the same as listing only first events" (seed: u32, size: u8) {
+  var rng = random.new(seed)
+  (subjects, design) = random_study(edit rng, Size(size), :skip)
+  whole_log = riskset.sample(subjects, design, seed)
+
+  // Where there are no repeats, the design's choice makes no difference.
+  either = Design { ..design, repeat_events: each(Repeats.all) }
+  firsts = riskset.sample(with_first_events_only(subjects), either, seed)
+  expect whole_log.sets == firsts.sets
+  expect whole_log.chosen == firsts.chosen
+  expect whole_log.chances == firsts.chances
 }
 
 test "reordering the subjects doesn't change anyone's chance" (seed: u32, size: u8) {
   var rng = random.new(seed)
-  (subjects, design) = random_study(edit rng, Size(size))
+  (subjects, design) = random_study(edit rng, Size(size), each(Repeats.all))
   var order = List.filled_by(subjects.size, position => position)
   rng.shuffle(edit order)
 
@@ -155,7 +180,7 @@ fn expect_true_chances(subjects: [Subject], design: Design) {
 
 test "over many seeds, each subject is chosen as often as its chance says" {
   var rng = random.new(each(0..3))
-  (subjects, design) = random_study(edit rng, 60)
+  (subjects, design) = random_study(edit rng, 60, each(Repeats.all))
   expect_true_chances(subjects, Design { ..design, controls_per_case: 1 })
 }
 

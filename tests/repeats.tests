@@ -1,0 +1,76 @@
+// Checks what each choice of design does with a subject's later events.
+
+import riskset { Design, InvalidSubject, Period, Repeats, Sample, Subject }
+
+const by_default = Design { controls_per_case: 1 }
+const every_event = Design { ..by_default, repeat_events: :include }
+
+fn failing_at(take events: List<Int>) -> Subject {
+  Subject { periods: [Period { from: 1, through: 100 }], events }
+}
+
+// Returns the time, the case and the number of candidates of each set.
+fn outline(sample: Sample) -> List<(Int, Int, Int)> {
+  sample.sets.map(set => (set.time, Int(set.case), Int(set.candidates)))
+}
+
+fn expect_chances(sample: Sample, expected: [F64]) {
+  expect sample.chances.size == expected.size
+  for position, chance in sample.chances { expect chance.is_near(expected[position], 1e-15) }
+}
+
+test "a second failure gets a set and adds to the chances only if the design includes it" {
+  subjects = [failing_at([10, 30]), failing_at([20]), failing_at([]), failing_at([])]
+
+  firsts = riskset.sample(subjects, by_default, 1)
+  expect outline(firsts) == [(10, 0, 3), (20, 1, 2)]
+  expect_chances(firsts, [1.0, 1.0, 2.0 / 3.0, 2.0 / 3.0])
+
+  all = riskset.sample(subjects, every_event, 1)
+  expect outline(all) == [(10, 0, 3), (20, 1, 2), (30, 0, 2)]
+  expect_chances(all, [1.0, 1.0, 5.0 / 6.0, 5.0 / 6.0])
+}
+
+test "the first event is the earliest, and a second listing of it is a repeat" {
+  subjects = [failing_at([30, 10, 10]), failing_at([])]
+
+  firsts = riskset.sample(subjects, by_default, 1)
+  expect outline(firsts) == [(10, 0, 1)] and firsts.sets[0].controls == [1]
+
+  all = riskset.sample(subjects, every_event, 1)
+  expect outline(all) == [(10, 0, 1), (10, 0, 1), (30, 0, 1)]
+}
+
+test "an event after a censored one is a repeat, which doesn't make its subject a case" {
+  periods: List<Period> = [Period { from: 1, through: 20 }, Period { from: 41, through: 100 }]
+  subjects = [Subject { periods, events: [30, 50] }, failing_at([10]), failing_at([])]
+
+  firsts = riskset.sample(subjects, Design { ..by_default, unobserved_events: :censor }, 1)
+  expect outline(firsts) == [(10, 1, 2)]
+  expect_chances(firsts, [0.5, 1.0, 0.5])
+
+  all = riskset.sample(subjects, Design { ..every_event, unobserved_events: :censor }, 1)
+  expect outline(all) == [(10, 1, 2), (50, 0, 1)] and all.sets[1].controls == [2]
+  expect all.chances == [1.0, 1.0, 1.0]
+}
+
+test "an unobserved repeat is refused unless the design censors it" {
+  retired = Subject { periods: [Period { from: 1, through: 40 }], events: [10, 50] }
+  subjects = [retired, failing_at([])]
+  design = each(by_default, every_event)
+  expect riskset.sample(subjects, design, 1) fails InvalidSubject {
+    subject: 0,
+    reason: :unobserved_event(50),
+  }
+
+  censored = riskset.sample(subjects, Design { ..design, unobserved_events: :censor }, 1)
+  expect outline(censored) == [(10, 0, 1)]
+}
+
+test "subjects that fail together each have a first event, and aren't each other's controls" {
+  subjects = [failing_at([10]), failing_at([10]), failing_at([])]
+  design = Design { controls_per_case: 2, repeat_events: each(Repeats.all) }
+  sample = riskset.sample(subjects, design, 1)
+  expect outline(sample) == [(10, 0, 1), (10, 1, 1)]
+  expect sample.sets.all(set => set.is_short and set.controls == [2])
+}
