@@ -60,6 +60,7 @@ Including repeats can make a risk look larger than it is, and so can ties. In si
 | `sets` | For each event that gets a set, in order of time: its `time`, `case` and `controls`, how many `candidates` there were, and `is_short`. A short set has all of its candidates, which may be none. |
 | `chosen` | Each `subject` whose history you need, once, with a `weight` of 1 over its chance. |
 | `chances` | Every subject's overall chance of being chosen. |
+| `skipped_repeats` | How many observed events got no set because they were repeats. It's 0 if the design includes them. |
 
 Each set is drawn independently, so a subject can be a control more than once. A case's chance is 1. Anyone else's is `1 - ∏(1 - controls / candidates)`, over the sets for which it was a candidate (Samuelsen, 1997). The weights let you reuse the chosen subjects outside their own sets. They can't stand for a subject whose chance is 0, so count those if your matching is tight.
 

@@ -12,7 +12,9 @@ import ./src/chance { has_gained, is_chance, scaling_keeps_error }
 import ./src/matching { Index, is_ordering }
 import ./src/odds { levels, levels_are_few }
 import ./src/pool { Pool, is_member, members_before }
-import ./src/rules { is_at_risk, is_first_problem, is_match, is_usable, sets_due_at }
+import ./src/rules {
+  count_observed_events, is_at_risk, is_first_problem, is_match, is_usable, sets_due_at,
+}
 import ./src/study
 import ./src/sweep { Sweep }
 import ./src/timeline { Case, count_cases }
@@ -45,6 +47,7 @@ pub data Chosen {
   weight: F64,
 }
 
+// The counts have defaults so that a caller can build one from just the three lists.
 pub data Sample {
   // One for each observed event that isn't a skipped repeat, in order of time and then of case.
   sets: List<MatchedSet>,
@@ -53,6 +56,8 @@ pub data Sample {
   // For every subject, its chance of being in at least one set, which doesn't depend on the seed.
   // It's 1 for a case, and 0 for a subject that was never a candidate.
   chances: List<F64>,
+  // The number of observed events that got no set because they were repeats.
+  skipped_repeats: Size = 0,
 }
 
 // Draws controls for each observed first event, and for observed repeats if the design includes
@@ -73,6 +78,13 @@ pub fn sample(subjects: [Subject], design: Design, seed: Int) -> Sample fails In
   }
 
   claim if succeeds { are_in_order(result.sets) }
+
+  // No observed event vanishes.
+  claim if succeeds {
+    result.sets.size + result.skipped_repeats == count_observed_events(subjects)
+  }
+
+  claim if succeeds and design.repeat_events is :include { result.skipped_repeats == 0 }
 
   // No history is examined in vain, and none that's needed is left out.
   claim if succeeds {
@@ -95,7 +107,7 @@ pub fn sample(subjects: [Subject], design: Design, seed: Int) -> Sample fails In
   index = Index.new(subjects, design.tolerances)
   proof ordering_is_complete(index.order, subjects.size)
   slot_of = inverse(index.order)
-  cases = timeline.cases(subjects, design.repeat_events)
+  (cases, skipped_repeats) = timeline.cases(subjects, design.repeat_events)
 
   var sweep = Sweep.new(timeline.changes(subjects, index.order), subjects.size)
   var rng = random.new(seed), sets = List<MatchedSet>()
@@ -151,7 +163,7 @@ pub fn sample(subjects: [Subject], design: Design, seed: Int) -> Sample fails In
 
   chances = overall_chances(sweep.finish(), slot_of, sets)
   proof only_those_with_a_chance_are_in_sets(chances, sets, subjects, design)
-  Sample { chosen: chosen_in(sets, chances), sets, chances }
+  Sample { chosen: chosen_in(sets, chances), sets, chances, skipped_repeats }
 }
 
 // Returns each subject's chance of being chosen, from each slot's chance of being a control.

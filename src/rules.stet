@@ -26,6 +26,10 @@ pub spec fn sets_due_at(subject: Subject, time: Int, repeat_events: Repeats) -> 
   }
 }
 
+pub spec fn count_observed_events(subjects: [Subject]) -> Int {
+  subjects.sum(subject => subject.events.count(event => is_observed(subject, event)))
+}
+
 pub spec fn is_at_risk(subject: Subject, time: Int) -> Bool {
   is_observed(subject, time) and is_event_free(subject, time)
 }

@@ -1,6 +1,8 @@
 // Turns the subjects' histories into the two lists that a sweep through time follows.
 
-import ./rules { has_forward_periods, is_at_risk, is_event_free, is_observed, sets_due_at }
+import ./rules {
+  count_observed_events, has_forward_periods, is_at_risk, is_event_free, is_observed, sets_due_at,
+}
 import ./study { Period, Repeats, Subject }
 
 // An observed event that needs controls.
@@ -11,26 +13,32 @@ pub data Case { time: Int, subject: Size }
 pub data Change { time: Int, slot: Size, step: Step }
 type Step = Int where -1 <= it <= 1
 
-// Returns the cases in order of time, and then of subject.
-pub fn cases(subjects: [Subject], repeat_events: Repeats) -> List<Case> {
-  claim every i in 0..result.size {
+// Returns the cases in order of time, and then of subject, and the number of observed repeats that
+// were skipped.
+pub fn cases(subjects: [Subject], repeat_events: Repeats) -> (List<Case>, Size) {
+  spec found = result.0
+  claim every i in 0..found.size {
     every j in 0..i {
-      result[j].time < result[i].time
-        or (result[j].time == result[i].time and result[j].subject <= result[i].subject)
+      found[j].time < found[i].time
+        or (found[j].time == found[i].time and found[j].subject <= found[i].subject)
     }
   }
 
-  claim every case in result {
+  claim every case in found {
     case.subject < subjects.size and subjects[case.subject].events.has(case.time)
   }
 
   claim every position, subject in subjects {
     every time: Int {
-      count_cases(result, position, time) == sets_due_at(subject, time, repeat_events)
+      count_cases(found, position, time) == sets_due_at(subject, time, repeat_events)
     }
   }
 
-  var all = List<Case>()
+  claim found.size + result.1 == count_observed_events(subjects)
+  claim if repeat_events is :include { result.1 == 0 }
+
+  // The skipped times are listed since a list's size can't overflow, as a bare count might.
+  var all = List<Case>(), skipped = List<Int>()
   for position, subject in subjects {
     invariant every case in all {
       case.subject < position and subjects[case.subject].events.has(case.time)
@@ -67,13 +75,17 @@ pub fn cases(subjects: [Subject], repeat_events: Repeats) -> List<Case> {
         }
       }
 
-      gets_a_set = first == at or repeat_events is :include
-      if was_observed[at] and gets_a_set { all.push(Case { time, subject: position }) }
+      if not was_observed[at] { continue }
+      if first == at or repeat_events is :include {
+        all.push(Case { time, subject: position })
+      } else {
+        skipped.push(time)
+      }
     }
   }
 
   all.sort_by_int(case => case.time)
-  all
+  (all, skipped.size)
 }
 
 // Returns the changes in order of time. `order` has the subject in each slot.

@@ -14,9 +14,14 @@ rm -f src/main.tests
 cat > src/main.stet <<'END'
 must not panic
 
-import local/riskset { Design }
+import local/riskset { Design, Sample }
 
-fn main() { _ = riskset.sample([], Design { controls_per_case: 1 }, 1) }
+fn main() {
+  _ = riskset.sample([], Design { controls_per_case: 1 }, 1)
+
+  // A program that was written before a sample had its counts still has to build.
+  _ = Sample { sets: [], chosen: [], chances: [] }
+}
 END
 
 stet prove --thorough

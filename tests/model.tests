@@ -72,6 +72,7 @@ fn random_study(edit rng: Rng, size: Size, repeat_events: Repeats) -> (List<Subj
 fn expect_agreement(subjects: [Subject], design: Design, seed: Int) {
   sample = riskset.sample(subjects, design, seed)
   expect sample.sets.map(set => (set.time, set.case)) == events_with_sets(subjects, design)
+  expect sample.sets.size + sample.skipped_repeats == observed_events(subjects).size
 
   var missed = List.filled(subjects.size, 1.0), in_a_set = Set<Size>()
   for set in sample.sets {

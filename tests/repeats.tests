@@ -25,10 +25,12 @@ test "a second failure gets a set and adds to the chances only if the design inc
   firsts = riskset.sample(subjects, by_default, 1)
   expect outline(firsts) == [(10, 0, 3), (20, 1, 2)]
   expect_chances(firsts, [1.0, 1.0, 2.0 / 3.0, 2.0 / 3.0])
+  expect firsts.skipped_repeats == 1
 
   all = riskset.sample(subjects, every_event, 1)
   expect outline(all) == [(10, 0, 3), (20, 1, 2), (30, 0, 2)]
   expect_chances(all, [1.0, 1.0, 5.0 / 6.0, 5.0 / 6.0])
+  expect all.skipped_repeats == 0
 }
 
 test "the first event is the earliest, and a second listing of it is a repeat" {
@@ -36,6 +38,7 @@ test "the first event is the earliest, and a second listing of it is a repeat" {
 
   firsts = riskset.sample(subjects, by_default, 1)
   expect outline(firsts) == [(10, 0, 1)] and firsts.sets[0].controls == [1]
+  expect firsts.skipped_repeats == 2
 
   all = riskset.sample(subjects, every_event, 1)
   expect outline(all) == [(10, 0, 1), (10, 0, 1), (30, 0, 1)]
@@ -48,6 +51,7 @@ test "an event after a censored one is a repeat, which doesn't make its subject 
   firsts = riskset.sample(subjects, Design { ..by_default, unobserved_events: :censor }, 1)
   expect outline(firsts) == [(10, 1, 2)]
   expect_chances(firsts, [0.5, 1.0, 0.5])
+  expect firsts.skipped_repeats == 1
 
   all = riskset.sample(subjects, Design { ..every_event, unobserved_events: :censor }, 1)
   expect outline(all) == [(10, 1, 2), (50, 0, 1)] and all.sets[1].controls == [2]
@@ -65,6 +69,7 @@ test "an unobserved repeat is refused unless the design censors it" {
 
   censored = riskset.sample(subjects, Design { ..design, unobserved_events: :censor }, 1)
   expect outline(censored) == [(10, 0, 1)]
+  expect censored.skipped_repeats == 0
 }
 
 test "subjects that fail together each have a first event, and aren't each other's controls" {
@@ -73,4 +78,5 @@ test "subjects that fail together each have a first event, and aren't each other
   sample = riskset.sample(subjects, design, 1)
   expect outline(sample) == [(10, 0, 1), (10, 1, 1)]
   expect sample.sets.all(set => set.is_short and set.controls == [2])
+  expect sample.skipped_repeats == 0
 }
