@@ -9,7 +9,7 @@ import local/riskset { Design, Period, Subject }
 fn main() {
   year: List<Period> = [Period { from: 1, through: 365 }]
   subjects = [
-    Subject { periods: year, events: [40], labels: ["north"], measures: [50] },
+    Subject { periods: year, events: [40, 300], labels: ["north"], measures: [50] },
     Subject { periods: year, events: [200], labels: ["north"], measures: [52] },
     Subject { periods: year, labels: ["north"], measures: [47] },
     Subject { periods: year, labels: ["north"], measures: [45] },
@@ -27,6 +27,9 @@ fn main() {
   for chosen in sample.chosen {
     Console.print("examine {chosen.subject}, with weight {chosen.weight.to_fixed(2)}")
   }
+
+  Console.print("repeat events that got no set: {sample.skipped_repeats}")
+  Console.print("subjects that no weight stands for: {sample.subjects_without_chance}")
 }
 ```
 
@@ -61,8 +64,9 @@ Including repeats can make a risk look larger than it is, and so can ties. In si
 | `chosen` | Each `subject` whose history you need, once, with a `weight` of 1 over its chance. |
 | `chances` | Every subject's overall chance of being chosen. |
 | `skipped_repeats` | How many observed events got no set because they were repeats. It's 0 if the design includes them. |
+| `subjects_without_chance` | How many subjects have a chance of 0, because they were neither a case nor a candidate for any set. |
 
-Each set is drawn independently, so a subject can be a control more than once. A case's chance is 1. Anyone else's is `1 - ∏(1 - controls / candidates)`, over the sets for which it was a candidate (Samuelsen, 1997). The weights let you reuse the chosen subjects outside their own sets. They can't stand for a subject whose chance is 0, so count those if your matching is tight.
+Each set is drawn independently, so a subject can be a control more than once. A case's chance is 1. Anyone else's is `1 - ∏(1 - controls / candidates)`, over the sets for which it was a candidate (Samuelsen, 1997). The weights let you reuse the chosen subjects outside their own sets. No weight stands for a subject whose chance is 0, so **weighted totals leave those subjects out.** Check `subjects_without_chance` before you rely on one, since tight matching can leave out much of a population.
 
 With a million subjects and 50,000 cases, a call takes about this long. Here a tight tolerance is a tenth of its measure's range, and a loose one is three tenths.
 

@@ -58,6 +58,9 @@ pub data Sample {
   chances: List<F64>,
   // The number of observed events that got no set because they were repeats.
   skipped_repeats: Size = 0,
+  // The number of subjects whose chance is 0. No weight stands for them, so weighted totals leave
+  // them out.
+  subjects_without_chance: Size = 0,
 }
 
 // Draws controls for each observed first event, and for observed repeats if the design includes
@@ -95,6 +98,13 @@ pub fn sample(subjects: [Subject], design: Design, seed: Int) -> Sample fails In
   // was a candidate for.
   claim if succeeds {
     are_the_chances(result.chances, result.sets, subjects, design)
+  }
+
+  // Everyone that no weight stands for is counted, and nobody else.
+  claim if succeeds {
+    result.subjects_without_chance == result.chances.count(chance => chance == 0.0)
+      and result.subjects_without_chance == range_list(0, subjects.size)
+        .count(subject => { is_left_out(subject, result.sets, subjects, design) })
   }
 
   // Nobody is chosen who had no chance, so no weight is infinite.
@@ -163,7 +173,9 @@ pub fn sample(subjects: [Subject], design: Design, seed: Int) -> Sample fails In
 
   chances = overall_chances(sweep.finish(), slot_of, sets)
   proof only_those_with_a_chance_are_in_sets(chances, sets, subjects, design)
-  Sample { chosen: chosen_in(sets, chances), sets, chances, skipped_repeats }
+  chosen = chosen_in(sets, chances)
+  subjects_without_chance = chances.count(chance => chance == 0.0)
+  Sample { sets, chosen, chances, skipped_repeats, subjects_without_chance }
 }
 
 // Returns each subject's chance of being chosen, from each slot's chance of being a control.
@@ -321,6 +333,12 @@ spec fn lists_everyone_once(chosen: [Chosen], sets: [MatchedSet], subject_count:
 
 spec fn is_a_case(sets: [MatchedSet], subject: Int) -> Bool {
   any set in sets { set.case == subject }
+}
+
+spec fn is_left_out(subject: Int, sets: [MatchedSet], subjects: [Subject], design: Design) -> Bool {
+  every set in sets {
+    set.case != subject and not was_a_candidate(subject, set, subjects, design)
+  }
 }
 
 spec fn are_the_chances(

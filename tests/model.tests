@@ -75,6 +75,7 @@ fn expect_agreement(subjects: [Subject], design: Design, seed: Int) {
   expect sample.sets.size + sample.skipped_repeats == observed_events(subjects).size
 
   var missed = List.filled(subjects.size, 1.0), in_a_set = Set<Size>()
+  var had_a_chance = Set<Size>()
   for set in sample.sets {
     pool = candidates(subjects, design, set.case, set.time)
     expect set.candidates == pool.size
@@ -89,7 +90,11 @@ fn expect_agreement(subjects: [Subject], design: Design, seed: Int) {
 
     in_a_set.add(set.case)
     in_a_set.extend(set.controls)
+    had_a_chance.add(set.case)
+    had_a_chance.extend(pool)
   }
+
+  expect sample.subjects_without_chance == subjects.size - had_a_chance.size
 
   expect sample.chances.size == subjects.size
   for position, chance in sample.chances {
@@ -147,6 +152,7 @@ test "skipping repeats is the same as listing only first events" (seed: u32, siz
   expect whole_log.sets == firsts.sets
   expect whole_log.chosen == firsts.chosen
   expect whole_log.chances == firsts.chances
+  expect whole_log.subjects_without_chance == firsts.subjects_without_chance
 }
 
 test "reordering the subjects doesn't change anyone's chance" (seed: u32, size: u8) {

@@ -78,5 +78,32 @@ test "subjects that fail together each have a first event, and aren't each other
   sample = riskset.sample(subjects, design, 1)
   expect outline(sample) == [(10, 0, 1), (10, 1, 1)]
   expect sample.sets.all(set => set.is_short and set.controls == [2])
-  expect sample.skipped_repeats == 0
+  expect sample.skipped_repeats == 0 and sample.subjects_without_chance == 0
+}
+
+test "a subject that's a candidate only for a repeat has no chance unless that gets a set" {
+  north = Subject { ..failing_at([]), labels: ["north"] }
+  subjects = [
+    Subject { ..north, events: [10, 60] },
+    north,
+    Subject { ..north, labels: ["south"] },
+    Subject { ..north, periods: [Period { from: 50, through: 100 }] },
+    Subject { ..north, periods: [] },
+  ]
+
+  firsts = riskset.sample(subjects, Design { ..by_default, controls_per_case: 2 }, 1)
+  expect firsts.sets.map(set => set.controls) == [[1]] and firsts.sets[0].is_short
+  expect firsts.subjects_without_chance == 3
+
+  all = riskset.sample(subjects, Design { ..every_event, controls_per_case: 2 }, 1)
+  expect outline(all) == [(10, 0, 1), (60, 0, 2)]
+  expect all.sets.map(set => set.controls) == [[1], [1, 3]]
+  expect all.sets.map(set => set.is_short) == [true, false]
+  expect all.subjects_without_chance == 2
+}
+
+test "without events there are no repeats, and nobody has a chance" {
+  size = each(0, 3)
+  sample = riskset.sample(List.filled(size, failing_at([])), each(by_default, every_event), 1)
+  expect sample.skipped_repeats == 0 and sample.subjects_without_chance == size
 }
