@@ -174,6 +174,7 @@ pub fn sample(subjects: [Subject], design: Design, seed: Int) -> Sample fails In
   chances = overall_chances(sweep.finish(), slot_of, sets)
   proof only_those_with_a_chance_are_in_sets(chances, sets, subjects, design)
   chosen = chosen_in(sets, chances)
+  proof those_without_a_chance_are_left_out(chances, sets, subjects, design)
   subjects_without_chance = chances.count(chance => chance == 0.0)
   Sample { sets, chosen, chances, skipped_repeats, subjects_without_chance }
 }

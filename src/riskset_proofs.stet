@@ -159,3 +159,38 @@ proof fn only_those_with_a_chance_are_in_sets(
     if is_in_a_set(sets, subject) { is_chance(chance) and chance > 0.0 }
   }
 }
+
+proof fn those_without_a_chance_are_left_out(
+  chances: [F64],
+  sets: [MatchedSet],
+  subjects: [Subject],
+  design: Design,
+) {
+  require sets.size <= Size.max_items(), are_the_chances(chances, sets, subjects, design)
+  claim chances.count(chance => chance == 0.0)
+    == range_list(0, subjects.size).count(subject => is_left_out(subject, sets, subjects, design))
+
+  prove every subject, chance in chances {
+    (chance == 0.0) == is_left_out(subject, sets, subjects, design)
+  }
+
+  count_by_position(
+    chances,
+    chance => chance == 0.0,
+    subject => is_left_out(subject, sets, subjects, design),
+  )
+}
+
+proof fn count_by_position(
+  chances: [F64],
+  by_chance: fn(F64) -> Bool,
+  by_subject: fn(Int) -> Bool,
+) {
+  require every subject, chance in chances { by_chance(chance) == by_subject(subject) }
+  claim chances.count(by_chance) == range_list(0, chances.size).count(by_subject)
+  decreases chances.size
+
+  if chances.size > 0 {
+    count_by_position(chances[..chances.size - 1], by_chance, by_subject)
+  }
+}
