@@ -13,7 +13,8 @@ import ./src/matching { Index, is_ordering }
 import ./src/odds { levels, levels_are_few }
 import ./src/pool { Pool, is_member, members_before }
 import ./src/rules {
-  count_observed_events, is_at_risk, is_first_problem, is_match, is_usable, sets_due_at,
+  count_observed_events, is_at_risk, is_event_free, is_first_problem, is_match, is_usable,
+  sets_due_at,
 }
 import ./src/study
 import ./src/sweep { Sweep }
@@ -81,6 +82,15 @@ pub fn sample(subjects: [Subject], design: Design, seed: Int) -> Sample fails In
   }
 
   claim if succeeds { are_in_order(result.sets) }
+
+  // By default, a subject that keeps failing counts once: it's never a case twice, or after an
+  // earlier event has barred it from being a control.
+  claim if succeeds and design.repeat_events is :skip {
+    every i, set in result.sets {
+      is_event_free(subjects[set.case], set.time - 1)
+        and every j in 0..i { result.sets[j].case != set.case }
+    }
+  }
 
   // No observed event vanishes.
   claim if succeeds {

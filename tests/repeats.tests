@@ -1,5 +1,6 @@
 // Checks what each choice of design does with a subject's later events.
 
+import random
 import riskset { Design, InvalidSubject, Period, Repeats, Sample, Subject }
 
 const by_default = Design { controls_per_case: 1 }
@@ -106,4 +107,30 @@ test "without events there are no repeats, and nobody has a chance" {
   size = each(0, 3)
   sample = riskset.sample(List.filled(size, failing_at([])), each(by_default, every_event), 1)
   expect sample.skipped_repeats == 0 and sample.subjects_without_chance == size
+}
+
+// The other tests take the rule as given. This one asks whether it gives a sound study.
+test "a whole failure log gives the true ratio by default, and overstates it with every event" {
+  // Machines in odd positions fail at twice the rate of the rest, and are repaired at once.
+  var rng = random.new(1)
+  last = 1_000_000
+  machines = List.filled_by(20_000, position => {
+    var events = List<Int>(), time = 0
+    loop {
+      time += (-(1.0 - rng.float()).ln() * F64(last / (1 + position % 2))).to_int_clamped(1, last)
+      if time >= last { break }
+      events.push(time)
+    }
+
+    Subject { periods: [Period { from: 0, through: last }], events }
+  })
+
+  expect 1.85 < estimated_ratio(riskset.sample(machines, by_default, 1)) < 2.15
+  expect estimated_ratio(riskset.sample(machines, every_event, 1)) > 3.0
+}
+
+// With one control for each case, the usual estimate compares the two kinds of mixed pair.
+fn estimated_ratio(sample: Sample) -> F64 {
+  mixed = sample.sets.filter(set => set.controls[0] % 2 != set.case % 2)
+  F64(mixed.count(set => set.case % 2 == 1)) / F64(mixed.count(set => set.case % 2 == 0))
 }
