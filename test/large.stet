@@ -2,19 +2,20 @@
 // by brute force.
 
 import random
-import riskset { Design, MatchedSet, Period, Subject, Tolerance }
+import riskset { Design, MatchedSet, Period, Repeats, Subject, Tolerance }
 
 const subject_count = 1_000_000
 
-// About one subject in twenty fails.
-fn population(label_values: Int, measure_count: Size) -> List<Subject> {
+// About one subject in twenty fails, and has this many events, which are listed latest first.
+fn population(label_values: Int, measure_count: Size, event_count: Size) -> List<Subject> {
   var rng = random.new(1)
   List.filled_by(subject_count, _ => {
     from = rng.below(3000)
     through = from + rng.below(2000)
+    events = List.filled_by(event_count, i => max(through - 10 * i, from))
     Subject {
       periods: [Period { from: from - 400, through: from - 100 }, Period { from, through }],
-      events: if rng.below(20) == 0 { [through] } else { [] },
+      events: if rng.below(20) == 0 { events } else { [] },
       labels: ["site {rng.below(label_values)}"],
       measures: List.filled_by(measure_count, _ => rng.below(1000)),
     }
@@ -50,15 +51,26 @@ fn true_chance(position: Size, sets: [MatchedSet], subjects: [Subject], design: 
   1.0 - missed
 }
 
-fn try_design(label_values: Int, tolerances: [Tolerance]) {
-  subjects = population(label_values, tolerances.size)
-  design = Design { controls_per_case: 5, tolerances }
+fn try_design(
+  label_values: Int,
+  tolerances: [Tolerance],
+  event_count: Size = 1,
+  repeat_events: Repeats = :skip,
+) {
+  subjects = population(label_values, tolerances.size, event_count)
+  design = Design { controls_per_case: 5, tolerances, repeat_events }
   start = Clock.monotonic()
   sample = riskset.sample(subjects, design, 1)
   elapsed = Clock.monotonic() - start
   Console.print(
     "{label_values} sites, tolerances {tolerances}: {sample.sets.size} sets in {elapsed}"
   )
+
+  failed = subjects.count(subject => not subject.events.is_empty())
+  skipped = if repeat_events is :skip { failed * (event_count - 1) } else { 0 }
+  if sample.skipped_repeats != skipped or sample.sets.size != failed * event_count - skipped {
+    panic("{failed} failed, but got {sample.sets.size} sets and {sample.skipped_repeats} repeats")
+  }
 
   for at in 0..sample.sets.size by 5000 {
     if not is_right(sample.sets[at], subjects, design) { panic("set {at} is wrong") }
@@ -74,7 +86,7 @@ fn try_design(label_values: Int, tolerances: [Tolerance]) {
 
   // The weights of those chosen should add up to about the number that could have been.
   represented = sample.chosen.sum(chosen => chosen.weight)
-  eligible = F64(sample.chances.count(chance => chance > 0.0))
+  eligible = F64(subject_count - sample.subjects_without_chance)
   if (represented / eligible - 1.0).abs() > 0.02 { panic("{represented} stand for {eligible}") }
 }
 
@@ -84,4 +96,5 @@ fn main() {
   try_design(20, [50])
   try_design(1, [100, 100])
   try_design(20, [100, 100, 100])
+  for repeat_events in Repeats.all { try_design(20, [50], event_count: 3, repeat_events) }
 }
