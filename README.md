@@ -66,6 +66,8 @@ Including repeats can make a risk look larger than it is, and so can ties. In si
 | `skipped_repeats` | How many observed events got no set because they were repeats. It's 0 if the design includes them. |
 | `subjects_without_chance` | How many subjects have a chance of 0, because they were neither a case nor a candidate for any set. |
 
+If you take a `Sample` or a `Design` apart with a pattern, end it with `..`, so that it still builds when a field is added.
+
 Each set is drawn independently, so a subject can be a control more than once. A case's chance is 1. Anyone else's is `1 - ∏(1 - controls / candidates)`, over the sets for which it was a candidate (Samuelsen, 1997). The weights let you reuse the chosen subjects outside their own sets. No weight stands for a subject whose chance is 0, so **weighted totals leave those subjects out.** Check `subjects_without_chance` before you rely on one, since tight matching can leave out much of a population.
 
 With a million subjects and 50,000 cases, a call takes about this long. Here a tight tolerance is a tenth of its measure's range, and a loose one is three tenths.
@@ -78,13 +80,14 @@ With a million subjects and 50,000 cases, a call takes about this long. Here a t
 | Two, three or five loose measures, with a quarter of the subjects at risk at a time | 15, 40 or 65 |
 
 ## What's proved
-For every input, `sample` finishes without a panic, unless it runs out of memory. It refuses all input that has one of the problems listed above, and no other. A refusal names the first such subject, and a problem that it really has. For all other input:
+For every input, `sample` finishes without a panic, unless it runs out of memory. It refuses all input that has one of the problems listed above, and no other. A refusal names the first such subject, and a problem that it really has. For all other input, whether repeats are skipped or included:
 
 **The sets**
 - Every control was under observation and event-free at its case's time, and meets the matching rules. Nobody is in a set twice, or is their own control.
 - `candidates` is exactly the number of subjects that qualify, including those that fail later.
 - A set has as many controls as you asked for, unless there are too few candidates. Then, and only then, it's marked short, and it has all of them.
-- Every observed event has exactly one set, and there are no other sets. They're in order of time, and then of case.
+- By default, each observed first event has exactly one set, so nobody is a case twice. With `:include`, every observed event has exactly one. There are no other sets, and they're in order of time, and then of case.
+- The sets and `skipped_repeats` add up to the number of observed events. With `:include`, none are skipped.
 - `chosen` lists each subject that's in a set once, and nobody else.
 
 **The chances and weights**
@@ -92,6 +95,7 @@ For every input, `sample` finishes without a panic, unless it runs out of memory
 - Anyone else's is 0 if it was never a candidate, and above 0 if it ever was.
 - That chance is what the formula above gives. It can differ from the formula, worked out in floats, by at most 1e-13 for each set for which the subject was a candidate.
 - Nobody whose chance is 0 is chosen. Each weight is 1 over its subject's chance, and is finite and at least 1.
+- `subjects_without_chance` is exactly the number whose chance is 0, and the number that are neither a case nor a candidate of any set.
 
 `sample` can't read a clock, a file or anything else but its arguments, which the compiler checks. So the same arguments give the same sample.
 
@@ -103,6 +107,8 @@ For every input, `sample` finishes without a panic, unless it runs out of memory
 ## What's only tested
 - That the draws are fair and independent. Tests count how often each choice of controls comes up for two cases, how often each part of a pool of 80,000 is drawn from, and how often each subject is chosen over many seeds, with 1, 2, 3, 5 and 9 controls per case.
 - That a candidate of a short set has a chance of exactly 1, and not just within rounding of it.
+- That skipping repeats gives exactly the sets, chosen subjects and chances that listing only first events would, down to the controls that a seed draws.
+- That the default gives a sound ratio from a whole failure log, which one simulation of 20,000 machines checks.
 - That reordering the subjects doesn't change their chances.
 - That a seed gives the same sample after a change to this package, which only the demo's output checks.
 - The wording of each refusal.
