@@ -173,24 +173,4 @@ proof fn those_without_a_chance_are_left_out(
   prove every subject, chance in chances {
     (chance == 0.0) == is_left_out(subject, sets, subjects, design)
   }
-
-  count_by_position(
-    chances,
-    chance => chance == 0.0,
-    subject => is_left_out(subject, sets, subjects, design),
-  )
-}
-
-proof fn count_by_position(
-  chances: [F64],
-  by_chance: fn(F64) -> Bool,
-  by_subject: fn(Int) -> Bool,
-) {
-  require every subject, chance in chances { by_chance(chance) == by_subject(subject) }
-  claim chances.count(by_chance) == range_list(0, chances.size).count(by_subject)
-  decreases chances.size
-
-  if chances.size > 0 {
-    count_by_position(chances[..chances.size - 1], by_chance, by_subject)
-  }
 }
