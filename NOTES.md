@@ -4,7 +4,7 @@
 None.
 
 ## Rules that must always hold
-1. Every control was under observation and event-free at its case's time, and meets the matching rules.
+1. Every control was under observation and event-free at its case's time, and meets the matching rules by the traits that both had then.
 2. Nobody who qualifies is overlooked. A subject that fails later remains eligible until then, and so does one that has already been a control.
 3. By default, each observed first event gets exactly one set, and no other event gets one. For accepted input, the sets, chosen subjects and chances are just what I'd get by listing only each subject's first event. If my design includes repeats, every observed event gets exactly one set.
 4. No observed event vanishes: the sets and the reported repeats add up to the number of observed events.
@@ -13,6 +13,9 @@ None.
 7. The number of subjects reported as having no chance is exactly the number that are neither a case nor a candidate of any set.
 8. The histories that I'm told to examine are exactly those in the sets.
 9. The same input and seed give the same sample.
+10. A set's candidates are exactly the subjects that were at risk and matched its case, by the traits that both had at its time. No later change has any say in who they are.
+11. A subject that changes is still one subject, even if it goes back to earlier traits. It keeps its position, counts once among a set's candidates, and is listed once if it's chosen. It has one chance and one weight, from all the sets that it was a candidate for under any of its traits.
+12. A change that only restates the traits a subject already has alters no set's candidates, and nobody's chance apart from rounding.
 
 ## Other rules
 - A subject's first event is its earliest, however they're listed, and whether or not it was observed. Every other is a repeat, including a second listing of the same time.
@@ -23,5 +26,10 @@ None.
 - The times for loose matching are acceptable as README.md gives them.
 - Sets at the same time are in order of their cases' positions. Controls and chosen subjects are in order of position too.
 - A case's chance is 1 even if it has no controls, and its history is still listed.
-- A subject's traits don't change over time.
+- A subject's traits at a time are those of its latest change at or before that time, and its own before its earliest change. Measures aren't interpolated.
+- A change takes effect even in a gap or outside all periods. It never puts a subject under observation, or makes it eligible again after an event.
+- Each set reports the labels and measures that its case had at the set's time. A repeat's set uses its own time.
+- A change with the wrong number of labels or measures is refused, even if no set would use it. So are two changes of one subject at the same time that give different traits, but not identical ones. These refusals give the change's time.
+- If a subject has several problems, one with its own traits, periods or events is named before one with its changes.
+- The order in which a subject lists its changes makes no difference to the sample. Adding a change, even a later one or one that only restates, can alter which of a set's candidates a seed draws.
 - Reordering the subjects can change which controls a seed draws, but not anyone's chance, apart from rounding.
