@@ -129,7 +129,7 @@ pub fn sample(subjects: [Subject], design: Design, seed: Int) -> Sample fails In
   slot_of = inverse(index.order)
   (cases, skipped_repeats) = timeline.cases(subjects, design.repeat_events)
 
-  var sweep = Sweep.new(timeline.changes(subjects, index.order), subjects.size)
+  var sweep = Sweep.new(timeline.boundaries(subjects, index.order), subjects.size)
   var rng = random.new(seed), sets = List<MatchedSet>()
   for at, case in cases {
     invariant at == cases.size or not sweep.is_past(cases[at].time)

@@ -6,39 +6,40 @@ import ./matching { Run, are_ordered, covers }
 import ./odds { Odds, levels, levels_are_few }
 import ./pool { is_member }
 import ./tally { Tally }
-import ./timeline { Change, is_chronological, steps_through }
+import ./timeline { Boundary, is_chronological, steps_through }
 
 pub type Sweep {
-  pub readonly changes: List<Change>,
-  // The number of changes that have been applied.
+  pub readonly boundaries: List<Boundary>,
+  // The number of boundaries that have been applied.
   done: Size,
   // The total of each slot's steps so far.
   open_periods: List<Int>,
   // Counts 1 for each slot that's at risk, and 0 for the rest.
   pub readonly at_risk: Tally,
   // A draw gives its chance to whole runs, even to the slots that aren't at risk. So a slot's
-  // recent odds are settled before each change to it, and are kept only if it was at risk.
+  // recent odds are settled at each of its boundaries, and are kept only if it was at risk.
   recent_odds: Odds,
   settled_chances: List<F64>,
 }
-  claim is_chronological(@changes) and @done <= @changes.size
+  claim is_chronological(@boundaries) and @done <= @boundaries.size
   claim @at_risk.counts.size == @open_periods.size
   claim @recent_odds.size() == @open_periods.size and @settled_chances.size == @open_periods.size
   claim all_are_chances(@settled_chances)
-  claim every change in @changes { change.slot < @open_periods.size }
+  claim every boundary in @boundaries { boundary.slot < @open_periods.size }
   claim every open in @open_periods { -@done <= open <= @done }
   claim every slot, open in @open_periods {
-    open == steps_of(@changes[..@done], slot) and @at_risk.counts[slot] == Int(open > 0)
+    open == steps_of(@boundaries[..@done], slot) and @at_risk.counts[slot] == Int(open > 0)
   }
 
-pub fn Sweep.new(take changes: List<Change>, slot_count: Size) -> Sweep {
-  proved require is_chronological(changes) and every change in changes { change.slot < slot_count }
-  claim result.changes == old changes and result.at_risk.counts.size == slot_count
+pub fn Sweep.new(take boundaries: List<Boundary>, slot_count: Size) -> Sweep {
+  proved require is_chronological(boundaries)
+    and every boundary in boundaries { boundary.slot < slot_count }
+  claim result.boundaries == old boundaries and result.at_risk.counts.size == slot_count
   claim every time: Int { not result.is_past(time) }
   claim every slot in 0..slot_count { identical(result.chance_of(slot), 0.0) }
 
   Sweep {
-    changes,
+    boundaries,
     done: 0,
     open_periods: List.filled(slot_count, 0),
     at_risk: Tally.new(slot_count),
@@ -47,27 +48,27 @@ pub fn Sweep.new(take changes: List<Change>, slot_count: Size) -> Sweep {
   }
 }
 
-// Applies the changes up to and including `time`.
+// Applies the boundaries up to and including `time`.
 pub fn Sweep.advance_to(edit self, time: Int) {
   proved require not @is_past(time)
-  claim @changes == old @changes and @at_risk.counts.size == old @at_risk.counts.size
+  claim @boundaries == old @boundaries and @at_risk.counts.size == old @at_risk.counts.size
   claim not @is_past(time)
   claim every slot, count in @at_risk.counts {
-    count == Int(steps_through(@changes, slot, time) > 0)
+    count == Int(steps_through(@boundaries, slot, time) > 0)
   }
 
   claim @has_the_chances_of(old self)
 
-  while @done < @changes.size and @changes[@done].time <= time {
-    change = @changes[@done]
-    @settle(change.slot)
-    @open_periods[change.slot] += change.step
-    difference = Int(@open_periods[change.slot] > 0) - @at_risk.counts[change.slot]
-    @at_risk.add(change.slot, difference)
+  while @done < @boundaries.size and @boundaries[@done].time <= time {
+    boundary = @boundaries[@done]
+    @settle(boundary.slot)
+    @open_periods[boundary.slot] += boundary.step
+    difference = Int(@open_periods[boundary.slot] > 0) - @at_risk.counts[boundary.slot]
+    @at_risk.add(boundary.slot, difference)
     @done += 1
   }
 
-  proof all_steps_are_done(@changes, @done, time)
+  proof all_steps_are_done(@boundaries, @done, time)
 }
 
 // Records that each slot in these runs that's at risk has just had this chance of being drawn.
@@ -161,17 +162,19 @@ pub spec fn Sweep.has_the_chances_of(self, other: Sweep) -> Bool {
     and every slot in 0..@at_risk.counts.size { identical(@chance_of(slot), other.chance_of(slot)) }
 }
 
-// Whether a change that's later than `time` has been applied.
-pub spec fn Sweep.is_past(self, time: Int) -> Bool { @done > 0 and @changes[@done - 1].time > time }
-
-spec fn steps_of(changes: [Change], slot: Int) -> Int {
-  changes.sum(change => if change.slot == slot { change.step } else { 0 })
+// Whether a boundary that's later than `time` has been applied.
+pub spec fn Sweep.is_past(self, time: Int) -> Bool {
+  @done > 0 and @boundaries[@done - 1].time > time
 }
 
-proof fn all_steps_are_done(changes: [Change], done: Int, time: Int) {
-  require 0 <= done <= changes.size
-  require every at, change in changes { (change.time <= time) == (at < done) }
+spec fn steps_of(boundaries: [Boundary], slot: Int) -> Int {
+  boundaries.sum(boundary => if boundary.slot == slot { boundary.step } else { 0 })
+}
+
+proof fn all_steps_are_done(boundaries: [Boundary], done: Int, time: Int) {
+  require 0 <= done <= boundaries.size
+  require every at, boundary in boundaries { (boundary.time <= time) == (at < done) }
   claim every slot: Int {
-    steps_through(changes, slot, time) == steps_of(changes[..done], slot)
+    steps_through(boundaries, slot, time) == steps_of(boundaries[..done], slot)
   }
 }

@@ -10,7 +10,7 @@ pub data Case { time: Int, subject: Size }
 
 // At `time`, the subject in `slot` begins (a step of 1) or has ended (-1) a stretch at risk. Since
 // periods may overlap, it's at risk whenever its steps so far add up to more than 0.
-pub data Change { time: Int, slot: Size, step: Step }
+pub data Boundary { time: Int, slot: Size, step: Step }
 type Step = Int where -1 <= it <= 1
 
 // Returns the cases in order of time, and then of subject, and the number of observed repeats that
@@ -88,20 +88,20 @@ pub fn cases(subjects: [Subject], repeat_events: Repeats) -> (List<Case>, Size) 
   (all, skipped.size)
 }
 
-// Returns the changes in order of time. `order` has the subject in each slot.
-pub fn changes(subjects: [Subject], order: [Size]) -> List<Change> {
+// Returns the boundaries in order of time. `order` has the subject in each slot.
+pub fn boundaries(subjects: [Subject], order: [Size]) -> List<Boundary> {
   proved require every position in order {
     position < subjects.size and has_forward_periods(subjects[position])
   }
 
-  claim is_chronological(result) and every change in result { change.slot < order.size }
+  claim is_chronological(result) and every boundary in result { boundary.slot < order.size }
   claim every slot, position in order {
     every time: Int {
       (steps_through(result, slot, time) > 0) == is_at_risk(subjects[position], time)
     }
   }
 
-  var all = List<Change>()
+  var all = List<Boundary>()
   for slot, position in order {
     invariant every each in 0..order.size {
       every time: Int {
@@ -110,14 +110,14 @@ pub fn changes(subjects: [Subject], order: [Size]) -> List<Change> {
       }
     }
 
-    add_changes(edit all, subjects[position], slot)
+    add_boundaries(edit all, subjects[position], slot)
   }
 
-  all.sort_by_int(change => change.time)
+  all.sort_by_int(boundary => boundary.time)
   all
 }
 
-fn add_changes(edit all: List<Change>, subject: Subject, slot: Size) {
+fn add_boundaries(edit all: List<Boundary>, subject: Subject, slot: Size) {
   proved require has_forward_periods(subject)
   claim every each: Int {
     every time: Int {
@@ -147,10 +147,10 @@ fn add_changes(edit all: List<Change>, subject: Subject, slot: Size) {
       through = min(through, event - 1)
     }
 
-    all.push(Change { time: period.from, slot, step: 1 })
+    all.push(Boundary { time: period.from, slot, step: 1 })
 
     // A period that lasts through the latest possible time never ends.
-    if through < Int.max_value() { all.push(Change { time: through + 1, slot, step: -1 }) }
+    if through < Int.max_value() { all.push(Boundary { time: through + 1, slot, step: -1 }) }
   }
 }
 
@@ -166,14 +166,18 @@ spec fn are_by_subject(all: [Case]) -> Bool {
   }
 }
 
-pub spec fn is_chronological(all: [Change]) -> Bool {
+pub spec fn is_chronological(all: [Boundary]) -> Bool {
   every i in 0..all.size {
     every j in 0..i { all[j].time <= all[i].time }
   }
 }
 
-pub spec fn steps_through(all: [Change], slot: Int, time: Int) -> Int {
-  all.sum(change => if change.slot == slot and change.time <= time { change.step } else { 0 })
+pub spec fn steps_through(all: [Boundary], slot: Int, time: Int) -> Int {
+  all.sum(boundary => if boundary.slot == slot and boundary.time <= time {
+    boundary.step
+  } else {
+    0
+  })
 }
 
 spec fn count_covering(periods: [Period], time: Int) -> Int {
