@@ -22,6 +22,7 @@ import ./src/timeline { Case, count_cases }
 
 pub type Period = study.Period
 pub type Subject = study.Subject
+pub type Change = study.Change
 pub type Design = study.Design
 pub type ControlCount = study.ControlCount
 pub type Tolerance = study.Tolerance

@@ -1,6 +1,6 @@
 // The rules in the words of the spec. The claims are written in these terms, and no code uses them.
 
-import ./study { Design, Reason, Repeats, Subject, Tolerance }
+import ./study { Change, Design, Reason, Repeats, Subject, Tolerance }
 
 pub spec fn is_observed(subject: Subject, time: Int) -> Bool {
   any period in subject.periods { period.from <= time <= period.through }
@@ -47,13 +47,33 @@ pub spec fn has_forward_periods(subject: Subject) -> Bool {
   every period in subject.periods { period.from <= period.through }
 }
 
+pub spec fn changes_agree(changes: [Change]) -> Bool {
+  every a in changes {
+    every b in changes {
+      if a.time == b.time { a.labels == b.labels and a.measures == b.measures }
+    }
+  }
+}
+
+pub spec fn changes_conflict_at(changes: [Change], time: Int) -> Bool {
+  any a in changes {
+    any b in changes {
+      a.time == time and b.time == time and (a.labels != b.labels or a.measures != b.measures)
+    }
+  }
+}
+
 pub spec fn is_usable(subject: Subject, first: Subject, design: Design) -> Bool {
   subject.labels.size == first.labels.size
     and subject.measures.size == design.tolerances.size
     and has_forward_periods(subject)
-    and every event in subject.events {
+    and (every event in subject.events {
       is_observed(subject, event) or design.unobserved_events is :censor
-    }
+    })
+    and (every change in subject.changes {
+      change.labels.size == first.labels.size and change.measures.size == design.tolerances.size
+    })
+    and changes_agree(subject.changes)
 }
 
 // Whether the subject at `position` is the first that can't be used, and really has this problem.
@@ -72,5 +92,12 @@ pub spec fn is_first_problem(
       :unobserved_event(time) => subject.events.has(time)
         and not is_observed(subject, time)
         and design.unobserved_events is :refuse
+      :wrong_label_count_in_change(time) => any change in subject.changes {
+        change.time == time and change.labels.size != subjects[0].labels.size
+      }
+      :wrong_measure_count_in_change(time) => any change in subject.changes {
+        change.time == time and change.measures.size != design.tolerances.size
+      }
+      :conflicting_changes(time) => changes_conflict_at(subject.changes, time)
     }
 }

@@ -1,6 +1,6 @@
 // What the caller supplies, and the checks that it has to pass.
 
-import ./rules { is_first_problem, is_observed, is_usable }
+import ./rules { changes_agree, changes_conflict_at, is_first_problem, is_observed, is_usable }
 
 // A stretch of time under observation, which includes both of its ends. Times can be in any unit.
 pub data Period { from: Int, through: Int }
@@ -16,7 +16,13 @@ pub data Subject {
   labels: List<Text> = [],
   // Traits in which a control has to be near its case, such as an age or a load.
   measures: List<Int> = [],
+  // These can be in any order. The labels and measures above hold until the earliest.
+  changes: List<Change> = [],
 }
+
+// All of the traits that a subject has from `time` on, until its next change. It counts for a set
+// at that very time, so a change that an event caused has to be dated after the event.
+pub data Change { time: Int, labels: List<Text> = [], measures: List<Int> = [] }
 
 pub type ControlCount = Int where it >= 1
 pub type Tolerance = Int where it >= 0
@@ -46,6 +52,10 @@ pub type Reason =
   | unobserved_event(Int)
   | wrong_label_count
   | wrong_measure_count
+  // These three hold the time of the change.
+  | wrong_label_count_in_change(Int)
+  | wrong_measure_count_in_change(Int)
+  | conflicting_changes(Int)
 
 InvalidSubject is Shown {
   fn text(self) -> Text {
@@ -55,6 +65,9 @@ InvalidSubject is Shown {
       :unobserved_event(time) => "an event at {time}, when it wasn't under observation"
       :wrong_label_count => "a different number of labels from the first subject"
       :wrong_measure_count => "a different number of measures from the design's tolerances"
+      :wrong_label_count_in_change(time) => "a change at {time} with the wrong number of labels"
+      :wrong_measure_count_in_change(time) => "a change at {time} with the wrong number of measures"
+      :conflicting_changes(time) => "two changes at {time} that give different traits"
     }
 
     "subject {@subject} has {problem}"
@@ -133,6 +146,37 @@ fn refusal(subject: Subject, label_count: Size, design: Design) -> Reason? {
     return :reversed_period(period)
   }
 
-  if design.unobserved_events is :censor { return none }
-  :unobserved_event(subject.events[try subject.observed_flags().find(false)])
+  if design.unobserved_events is :refuse and subject.observed_flags().find(false) is some(at) {
+    return :unobserved_event(subject.events[at])
+  }
+
+  for change in subject.changes {
+    if change.labels.size != label_count { return :wrong_label_count_in_change(change.time) }
+    if change.measures.size != design.tolerances.size {
+      return :wrong_measure_count_in_change(change.time)
+    }
+  }
+
+  :conflicting_changes(try time_of_conflict(subject.changes))
+}
+
+// Returns a time at which two of the changes give different traits, without comparing every pair.
+fn time_of_conflict(changes: [Change]) -> Int? {
+  claim if result is some(time) {
+    changes_conflict_at(changes, time)
+  } else {
+    changes_agree(changes)
+  }
+
+  var first_at = Map<Int, Size>()
+  for at, change in changes {
+    invariant every time, first in first_at { first < at and changes[first].time == time }
+    invariant every done in changes[..at] {
+      first_at.get(done.time) is some(first) and changes[first] == done
+    }
+
+    if changes[first_at.get_or_insert(change.time, at)] != change { return change.time }
+  }
+
+  none
 }

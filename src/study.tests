@@ -63,6 +63,51 @@ test "of several subjects with problems, the first is named" {
   expect validate(subjects, design) fails InvalidSubject { subject: 1, .. }
 }
 
+const measured = Design { ..design, tolerances: [2] }
+const basic = Subject { ..sound, labels: ["basic"], measures: [40] }
+
+fn change_at(time: Int) -> Change { Change { time, labels: ["premium"], measures: [50] } }
+
+test "a change needs every label and measure, even at a time that no set could use" {
+  time = each(Int.min_value(), 5, 15, Int.max_value())
+  (change, reason) = each(
+    (Change { ..change_at(time), labels: [] }, Reason.wrong_label_count_in_change(time)),
+    (Change { ..change_at(time), labels: ["a", "b"] }, Reason.wrong_label_count_in_change(time)),
+    (Change { ..change_at(time), measures: [] }, Reason.wrong_measure_count_in_change(time)),
+    (Change { ..change_at(time), measures: [1, 2] }, Reason.wrong_measure_count_in_change(time)),
+  )
+
+  validate([basic, Subject { ..basic, changes: [change_at(3), change_at(time)] }], measured)
+  subjects = [basic, Subject { ..basic, changes: [change_at(3), change] }]
+  either = Design { ..measured, unobserved_events: each(Unobserved.all) }
+  expect validate(subjects, either) fails InvalidSubject { subject: 1, reason }
+}
+
+test "one subject's changes at the same time have to be identical" {
+  other =
+    each(Change { ..change_at(7), labels: ["gold"] }, Change { ..change_at(7), measures: [51] })
+  repeated = Subject { ..basic, changes: [change_at(7), change_at(9), change_at(7)] }
+  validate([repeated, Subject { ..basic, changes: [other] }], measured)
+
+  subjects = [basic, Subject { ..repeated, changes: repeated.changes + [other] }]
+  either = Design { ..measured, unobserved_events: each(Unobserved.all) }
+  expect validate(subjects, either) fails InvalidSubject {
+    subject: 1,
+    reason: :conflicting_changes(7),
+  }
+}
+
+test "the first subject with a problem is named, whether or not it's in a change" {
+  bad_change = Subject { ..basic, changes: [Change { time: 3 }] }
+  bad_event = Subject { ..basic, events: [15] }
+  subjects = each([basic, bad_change, bad_event], [basic, bad_event, bad_change])
+  expect validate(subjects, measured) fails InvalidSubject { subject: 1, .. }
+  expect validate([Subject { ..bad_change, events: [15] }], measured) fails InvalidSubject {
+    subject: 0,
+    reason: :unobserved_event(15),
+  }
+}
+
 fn message(subject: Size, reason: Reason) -> Text { "{InvalidSubject { subject, reason }}" }
 
 test "a refusal says which subject to look at, and what's wrong with it" {
@@ -74,4 +119,10 @@ test "a refusal says which subject to look at, and what's wrong with it" {
     == "subject 3 has a different number of labels from the first subject"
   expect message(5, :wrong_measure_count)
     == "subject 5 has a different number of measures from the design's tolerances"
+  expect message(1, :wrong_label_count_in_change(500))
+    == "subject 1 has a change at 500 with the wrong number of labels"
+  expect message(2, :wrong_measure_count_in_change(-3))
+    == "subject 2 has a change at -3 with the wrong number of measures"
+  expect message(1, :conflicting_changes(40))
+    == "subject 1 has two changes at 40 that give different traits"
 }
