@@ -18,7 +18,7 @@ import ./src/rules {
 }
 import ./src/study
 import ./src/sweep { Sweep }
-import ./src/timeline { Case, count_cases }
+import ./src/timeline { Case, Move, count_cases }
 
 pub type Period = study.Period
 pub type Subject = study.Subject
@@ -130,19 +130,25 @@ pub fn sample(subjects: [Subject], design: Design, seed: Int) -> Sample fails In
   slot_of = inverse(index.order)
   (cases, skipped_repeats) = timeline.cases(subjects, design.repeat_events)
 
-  var sweep = Sweep.new(timeline.boundaries(subjects, index.order), subjects.size)
+  moves = List.filled_by(subjects.size, subject => Move {
+    time: Int.min_value(),
+    subject,
+    slot: slot_of[subject],
+  })
+
+  var sweep = Sweep.new(timeline.boundaries(subjects), moves, subjects.size)
   var rng = random.new(seed), sets = List<MatchedSet>()
   for at, case in cases {
     invariant at == cases.size or not sweep.is_past(cases[at].time)
     invariant sets.size == at
       and every i, set in sets { set.case == cases[i].subject and set.time == cases[i].time }
-    invariant every slot, subject in index.order {
-      follows_the_formula(sweep.chance_of(slot), subject, sets, subjects, design)
+    invariant every subject in 0..subjects.size {
+      follows_the_formula(sweep.chance_of(subject), subject, sets, subjects, design)
     }
 
     // The case's own event has ended its risk by now, so it isn't among its candidates.
     sweep.advance_to(case.time)
-    pool = Pool.new(index.matches(slot_of[case.subject], sweep.at_risk), sweep.at_risk)
+    pool = Pool.new(index.matches(sweep.slot_of(case.subject), sweep.at_risk), sweep.at_risk)
     proof pool_has_the_candidates(pool, sweep.at_risk.counts, index.order, subjects, design, case)
 
     slots = pool.draw(edit rng, min(design.controls_per_case, pool.size), sweep.at_risk)
@@ -163,13 +169,13 @@ pub fn sample(subjects: [Subject], design: Design, seed: Int) -> Sample fails In
       sweep.record_draw(pool.runs, F64(slots.size) / F64(pool.size))
     }
 
-    prove every slot, subject in index.order {
-      follows_the_formula(sweep.chance_of(slot), subject, sets + [set], subjects, design)
+    prove every subject in 0..subjects.size {
+      follows_the_formula(sweep.chance_of(subject), subject, sets + [set], subjects, design)
     } by {
       levels_are_few(subjects.size)
       formula_takes_a_set(
-        before.chance_of(slot),
-        sweep.chance_of(slot),
+        before.chance_of(subject),
+        sweep.chance_of(subject),
         levels(subjects.size) + 1,
         subject,
         sets,
@@ -182,7 +188,7 @@ pub fn sample(subjects: [Subject], design: Design, seed: Int) -> Sample fails In
     sets.push(set)
   }
 
-  chances = overall_chances(sweep.finish(), slot_of, sets)
+  chances = overall_chances(sweep.finish(), sets)
   proof only_those_with_a_chance_are_in_sets(chances, sets, subjects, design)
   chosen = chosen_in(sets, chances)
   proof those_without_a_chance_are_left_out(chances, sets, subjects, design)
@@ -190,15 +196,13 @@ pub fn sample(subjects: [Subject], design: Design, seed: Int) -> Sample fails In
   Sample { sets, chosen, chances, skipped_repeats, subjects_without_chance }
 }
 
-// Returns each subject's chance of being chosen, from each slot's chance of being a control.
-fn overall_chances(chance_in: [F64], slot_of: [Size], sets: [MatchedSet]) -> List<F64> {
-  proved require every slot in slot_of { slot < chance_in.size }
-  proved require every set in sets { set.case < slot_of.size }
-  claim result.size == slot_of.size and every subject, chance in result {
-    identical(chance, if is_a_case(sets, subject) { 1.0 } else { chance_in[slot_of[subject]] })
+// Returns each subject's chance of being chosen, from its chance of being a control.
+fn overall_chances(take chances: List<F64>, sets: [MatchedSet]) -> List<F64> {
+  proved require every set in sets { set.case < chances.size }
+  claim result.size == old chances.size and every subject, chance in result {
+    identical(chance, if is_a_case(sets, subject) { 1.0 } else { (old chances)[subject] })
   }
 
-  var chances = slot_of.map(slot => chance_in[slot])
   for set in sets { chances[set.case] = 1.0 }
 
   chances

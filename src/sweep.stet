@@ -1,83 +1,137 @@
-// Moves forward through time, and keeps track of who is under observation and event-free, and of
-// each subject's chance of having been drawn so far.
+// Moves forward through time, and keeps track of who is under observation and event-free, of which
+// slot each subject is in, and of each subject's chance of having been drawn so far.
 
 import ./chance { all_are_chances, either, gains_through_other, has_gained, is_chance }
 import ./matching { Run, are_ordered, covers }
 import ./odds { Odds, levels, levels_are_few }
-import ./pool { is_member }
+import ./pool { are_flags, is_member }
 import ./tally { Tally }
-import ./timeline { Boundary, is_chronological, steps_through }
+import ./timeline { Boundary, Move, is_chronological, steps_through }
 
 pub type Sweep {
   pub readonly boundaries: List<Boundary>,
   // The number of boundaries that have been applied.
   done: Size,
-  // The total of each slot's steps so far.
+  // Each of these has a slot of its own.
+  pub readonly moves: List<Move>,
+  // The number of moves that have been applied.
+  moved: Size,
+  // For each subject, where its latest move so far is in `moves`.
+  pub readonly latest: List<Size>,
+  // The total of each subject's steps so far.
   open_periods: List<Int>,
-  // Counts 1 for each slot that's at risk, and 0 for the rest.
+  // Counts 1 for each slot that now holds a subject at risk, and 0 for the rest.
   pub readonly at_risk: Tally,
-  // A draw gives its chance to whole runs, even to the slots that aren't at risk. So a slot's
-  // recent odds are settled at each of its boundaries, and are kept only if it was at risk.
+  // A draw gives its chance to whole runs, even to the slots that count 0. So a subject's recent
+  // odds are settled at each of its boundaries and moves, and are kept only if it was at risk.
   recent_odds: Odds,
   settled_chances: List<F64>,
 }
   claim is_chronological(@boundaries) and @done <= @boundaries.size
-  claim @at_risk.counts.size == @open_periods.size
-  claim @recent_odds.size() == @open_periods.size and @settled_chances.size == @open_periods.size
-  claim all_are_chances(@settled_chances)
-  claim every boundary in @boundaries { boundary.slot < @open_periods.size }
+  claim are_moves_for(@moves, @latest.size) and @latest.size <= @moved <= @moves.size
+  claim @open_periods.size == @latest.size and @settled_chances.size == @latest.size
+  claim @at_risk.counts.size == @moves.size and @recent_odds.size() == @moves.size
+  claim all_are_chances(@settled_chances) and are_flags(@at_risk.counts)
+  claim every boundary in @boundaries { boundary.subject < @latest.size }
   claim every open in @open_periods { -@done <= open <= @done }
-  claim every slot, open in @open_periods {
-    open == steps_of(@boundaries[..@done], slot) and @at_risk.counts[slot] == Int(open > 0)
+  claim every subject, open in @open_periods { open == steps_of(@boundaries[..@done], subject) }
+  claim every subject, at in @latest { at < @moved and @moves[at].subject == subject }
+  claim every at in 0..@moved { at <= @latest[@moves[at].subject] }
+  claim every at, move in @moves {
+    @at_risk.counts[move.slot]
+      == Int(@latest[move.subject] == at and @open_periods[move.subject] > 0)
   }
 
-pub fn Sweep.new(take boundaries: List<Boundary>, slot_count: Size) -> Sweep {
-  proved require is_chronological(boundaries)
-    and every boundary in boundaries { boundary.slot < slot_count }
-  claim result.boundaries == old boundaries and result.at_risk.counts.size == slot_count
+// The moves begin with one for each subject, which puts it in its first slot.
+pub fn Sweep.new(
+  take boundaries: List<Boundary>,
+  take moves: List<Move>,
+  subject_count: Size,
+) -> Sweep {
+  proved require is_chronological(boundaries) and are_moves_for(moves, subject_count)
+  proved require every boundary in boundaries { boundary.subject < subject_count }
+  claim result.boundaries == old boundaries and result.moves == old moves
+  claim result.latest.size == subject_count
   claim every time: Int { not result.is_past(time) }
-  claim every slot in 0..slot_count { identical(result.chance_of(slot), 0.0) }
+  claim every subject in 0..subject_count { identical(result.chance_of(subject), 0.0) }
 
+  slot_count = moves.size
   Sweep {
     boundaries,
     done: 0,
-    open_periods: List.filled(slot_count, 0),
+    moves,
+    moved: subject_count,
+    latest: List.filled_by(subject_count, subject => subject),
+    open_periods: List.filled(subject_count, 0),
     at_risk: Tally.new(slot_count),
     recent_odds: Odds.new(slot_count),
-    settled_chances: List.filled(slot_count, 0.0),
+    settled_chances: List.filled(subject_count, 0.0),
   }
 }
 
-// Applies the boundaries up to and including `time`.
+// Applies the boundaries and moves up to and including `time`.
 pub fn Sweep.advance_to(edit self, time: Int) {
   proved require not @is_past(time)
-  claim @boundaries == old @boundaries and @at_risk.counts.size == old @at_risk.counts.size
+  claim @boundaries == old @boundaries and @moves == old @moves
   claim not @is_past(time)
-  claim every slot, count in @at_risk.counts {
-    count == Int(steps_through(@boundaries, slot, time) > 0)
+  claim every at, move in @moves {
+    @at_risk.counts[move.slot]
+      == Int(@latest[move.subject] == at and steps_through(@boundaries, move.subject, time) > 0)
   }
 
+  claim every at in @latest { @moves[at].time <= time }
+  claim every at, move in @moves { move.time > time or at <= @latest[move.subject] }
   claim @has_the_chances_of(old self)
 
-  while @done < @boundaries.size and @boundaries[@done].time <= time {
-    boundary = @boundaries[@done]
-    @settle(boundary.slot)
-    @open_periods[boundary.slot] += boundary.step
-    difference = Int(@open_periods[boundary.slot] > 0) - @at_risk.counts[boundary.slot]
-    @at_risk.add(boundary.slot, difference)
-    @done += 1
-  }
+  while @done < @boundaries.size and @boundaries[@done].time <= time { @apply_boundary() }
+  while @moved < @moves.size and @moves[@moved].time <= time { @apply_move() }
 
   proof all_steps_are_done(@boundaries, @done, time)
 }
 
-// Records that each slot in these runs that's at risk has just had this chance of being drawn.
+fn Sweep.apply_boundary(edit self) {
+  proved require @done < @boundaries.size
+  claim @done == old @done + 1 and @has_the_chances_of(old self)
+
+  boundary = @boundaries[@done]
+  slot = @slot_of(boundary.subject)
+  @settle(boundary.subject)
+  @open_periods[boundary.subject] += boundary.step
+  @at_risk.add(slot, Int(@open_periods[boundary.subject] > 0) - @at_risk.counts[slot])
+  @done += 1
+}
+
+fn Sweep.apply_move(edit self) {
+  proved require @moved < @moves.size
+  claim @moved == old @moved + 1 and @has_the_chances_of(old self)
+
+  move = @moves[@moved]
+  vacated = @slot_of(move.subject)
+  @settle(move.subject)
+
+  // The odds that the new slot gathered while it was empty belong to nobody.
+  _ = @recent_odds.collect(move.slot)
+  count = @at_risk.counts[vacated]
+  @at_risk.add(vacated, -count)
+  @at_risk.add(move.slot, count)
+  @latest[move.subject] = @moved
+  @moved += 1
+}
+
+// The slot that the subject is in now.
+pub fn Sweep.slot_of(self, subject: Size) -> Size {
+  require subject < @latest.size
+
+  @moves[@latest[subject]].slot
+}
+
+// Records that each subject at risk in these runs has just had this chance of being drawn.
 pub fn Sweep.record_draw(edit self, runs: [Run], chance: F64) {
   proved require are_ordered(runs, @at_risk.counts.size) and is_chance(chance)
   claim identical(self, Sweep { ..old self, recent_odds: @recent_odds })
-  claim every slot in 0..@at_risk.counts.size {
-    (before, after) = ((old self).chance_of(slot), @chance_of(slot))
-    if is_member(runs, @at_risk.counts, slot) {
+  claim every subject, at in @latest {
+    (before, after) = ((old self).chance_of(subject), @chance_of(subject))
+    if is_member(runs, @at_risk.counts, @moves[at].slot) {
       has_gained(before, chance, after, levels(@at_risk.counts.size) + 1)
     } else {
       identical(after, before)
@@ -102,18 +156,19 @@ pub fn Sweep.record_draw(edit self, runs: [Run], chance: F64) {
     @recent_odds.add(run.from, run.to, chance)
   }
 
-  prove every slot in 0..start.size() {
-    if is_member(runs, @at_risk.counts, slot) {
+  prove every subject, at in @latest {
+    if is_member(runs, @at_risk.counts, @moves[at].slot) {
       has_gained(
-        (old self).chance_of(slot),
+        (old self).chance_of(subject),
         chance,
-        @chance_of(slot),
+        @chance_of(subject),
         levels(@at_risk.counts.size) + 1,
       )
     }
   } by {
+    slot = @moves[at].slot
     gains_through_other(
-      @settled_chances[slot],
+      @settled_chances[subject],
       start.chance_of(slot),
       chance,
       @recent_odds.chance_of(slot),
@@ -122,59 +177,81 @@ pub fn Sweep.record_draw(edit self, runs: [Run], chance: F64) {
   }
 }
 
-// Returns each slot's chance of having been drawn at least once.
+// Returns each subject's chance of having been drawn at least once.
 pub fn Sweep.finish(take self) -> List<F64> {
-  claim result.size == (old self).at_risk.counts.size
-  claim every slot, chance in result { identical(chance, (old self).chance_of(slot)) }
+  claim result.size == (old self).latest.size
+  claim every subject, chance in result { identical(chance, (old self).chance_of(subject)) }
 
-  for slot in 0..@settled_chances.size {
-    // Settling changes nobody's chance, and leaves all of a slot's chance in `settled_chances`.
+  for subject in 0..@settled_chances.size {
+    // Settling changes nobody's chance, and leaves all of a subject's chance in `settled_chances`.
     invariant @has_the_chances_of(old self)
-    invariant every each in 0..slot { identical(@settled_chances[each], @chance_of(each)) }
+    invariant every each in 0..subject { identical(@settled_chances[each], @chance_of(each)) }
 
-    @settle(slot)
+    @settle(subject)
   }
 
   @settled_chances
 }
 
-fn Sweep.settle(edit self, slot: Size) {
-  proved require slot < @at_risk.counts.size
-  claim @has_the_chances_of(old self) and identical(@recent_odds.chance_of(slot), 0.0)
-  claim identical(@settled_chances, (old @settled_chances).with_item_at(slot, @chance_of(slot)))
+fn Sweep.settle(edit self, subject: Size) {
+  proved require subject < @latest.size
+  claim @has_the_chances_of(old self) and identical(@recent_odds.chance_of(@slot_of(subject)), 0.0)
+  claim identical(
+    @settled_chances,
+    (old @settled_chances).with_item_at(subject, @chance_of(subject)),
+  )
 
+  slot = @slot_of(subject)
   recent = @recent_odds.collect(slot)
   if @at_risk.counts[slot] == 1 {
-    @settled_chances[slot] = either(@settled_chances[slot], recent)
+    @settled_chances[subject] = either(@settled_chances[subject], recent)
   }
 }
 
-// The slot's chance of having been drawn so far.
-pub spec fn Sweep.chance_of(self, slot: Int) -> F64 {
+// The subject's chance of having been drawn so far.
+pub spec fn Sweep.chance_of(self, subject: Int) -> F64 {
   claim is_chance(result)
 
-  settled = @settled_chances.get(slot) else return 0.0
+  settled = @settled_chances.get(subject) else return 0.0
+  slot = @moves[@latest[subject]].slot
   if @at_risk.counts[slot] == 1 { either(settled, @recent_odds.chance_of(slot)) } else { settled }
 }
 
 pub spec fn Sweep.has_the_chances_of(self, other: Sweep) -> Bool {
-  @at_risk.counts.size == other.at_risk.counts.size
-    and every slot in 0..@at_risk.counts.size { identical(@chance_of(slot), other.chance_of(slot)) }
+  @latest.size == other.latest.size and every subject in 0..@latest.size {
+    identical(@chance_of(subject), other.chance_of(subject))
+  }
 }
 
-// Whether a boundary that's later than `time` has been applied.
+// Whether a boundary or a move that's later than `time` has been applied.
 pub spec fn Sweep.is_past(self, time: Int) -> Bool {
-  @done > 0 and @boundaries[@done - 1].time > time
+  (@done > 0 and @boundaries[@done - 1].time > time)
+    or (@moved > 0 and @moves[@moved - 1].time > time)
 }
 
-spec fn steps_of(boundaries: [Boundary], slot: Int) -> Int {
-  boundaries.sum(boundary => if boundary.slot == slot { boundary.step } else { 0 })
+// Whether the moves are in order of time, have different slots, and begin with one for each subject
+// at the earliest possible time.
+pub spec fn are_moves_for(moves: [Move], subject_count: Int) -> Bool {
+  subject_count <= moves.size
+    and (every move in moves { move.subject < subject_count and move.slot < moves.size })
+    and (every at in 0..subject_count {
+      moves[at].subject == at and moves[at].time == Int.min_value()
+    })
+    and every i in 0..moves.size {
+      every j in 0..i {
+        moves[j].time <= moves[i].time and moves[j].slot != moves[i].slot
+      }
+    }
+}
+
+spec fn steps_of(boundaries: [Boundary], subject: Int) -> Int {
+  boundaries.sum(boundary => if boundary.subject == subject { boundary.step } else { 0 })
 }
 
 proof fn all_steps_are_done(boundaries: [Boundary], done: Int, time: Int) {
   require 0 <= done <= boundaries.size
   require every at, boundary in boundaries { (boundary.time <= time) == (at < done) }
-  claim every slot: Int {
-    steps_through(boundaries, slot, time) == steps_of(boundaries[..done], slot)
+  claim every subject: Int {
+    steps_through(boundaries, subject, time) == steps_of(boundaries[..done], subject)
   }
 }

@@ -1,4 +1,4 @@
-// Turns the subjects' histories into the two lists that a sweep through time follows.
+// Turns the subjects' histories into the lists that a sweep through time follows.
 
 import ./rules {
   count_observed_events, has_forward_periods, is_at_risk, is_event_free, is_observed, sets_due_at,
@@ -8,10 +8,13 @@ import ./study { Period, Repeats, Subject }
 // An observed event that needs controls.
 pub data Case { time: Int, subject: Size }
 
-// At `time`, the subject in `slot` begins (a step of 1) or has ended (-1) a stretch at risk. Since
-// periods may overlap, it's at risk whenever its steps so far add up to more than 0.
-pub data Boundary { time: Int, slot: Size, step: Step }
+// At `time`, the subject begins (a step of 1) or has ended (-1) a stretch at risk. Since periods
+// may overlap, it's at risk whenever its steps so far add up to more than 0.
+pub data Boundary { time: Int, subject: Size, step: Step }
 type Step = Int where -1 <= it <= 1
+
+// From `time` until its next move, the subject is in this slot of the index.
+pub data Move { time: Int, subject: Size, slot: Size }
 
 // Returns the cases in order of time, and then of subject, and the number of observed repeats that
 // were skipped.
@@ -88,42 +91,39 @@ pub fn cases(subjects: [Subject], repeat_events: Repeats) -> (List<Case>, Size) 
   (all, skipped.size)
 }
 
-// Returns the boundaries in order of time. `order` has the subject in each slot.
-pub fn boundaries(subjects: [Subject], order: [Size]) -> List<Boundary> {
-  proved require every position in order {
-    position < subjects.size and has_forward_periods(subjects[position])
-  }
-
-  claim is_chronological(result) and every boundary in result { boundary.slot < order.size }
-  claim every slot, position in order {
+// Returns the boundaries in order of time.
+pub fn boundaries(subjects: [Subject]) -> List<Boundary> {
+  proved require every subject in subjects { has_forward_periods(subject) }
+  claim is_chronological(result) and every boundary in result { boundary.subject < subjects.size }
+  claim every position, subject in subjects {
     every time: Int {
-      (steps_through(result, slot, time) > 0) == is_at_risk(subjects[position], time)
+      (steps_through(result, position, time) > 0) == is_at_risk(subject, time)
     }
   }
 
   var all = List<Boundary>()
-  for slot, position in order {
-    invariant every each in 0..order.size {
+  for position, subject in subjects {
+    invariant every each in 0..subjects.size {
       every time: Int {
         steps_through(all, each, time)
-          == if each < slot { periods_at_risk(subjects[order[each]], time) } else { 0 }
+          == if each < position { periods_at_risk(subjects[each], time) } else { 0 }
       }
     }
 
-    add_boundaries(edit all, subjects[position], slot)
+    add_boundaries(edit all, subject, position)
   }
 
   all.sort_by_int(boundary => boundary.time)
   all
 }
 
-fn add_boundaries(edit all: List<Boundary>, subject: Subject, slot: Size) {
+fn add_boundaries(edit all: List<Boundary>, subject: Subject, position: Size) {
   proved require has_forward_periods(subject)
   claim every each: Int {
     every time: Int {
       steps_through(all, each, time)
         == steps_through(old all, each, time)
-          + if each == slot { periods_at_risk(subject, time) } else { 0 }
+          + if each == position { periods_at_risk(subject, time) } else { 0 }
     }
   }
 
@@ -133,7 +133,7 @@ fn add_boundaries(edit all: List<Boundary>, subject: Subject, slot: Size) {
       every time: Int {
         steps_through(all, each, time)
           == steps_through(old all, each, time)
-            + if each == slot and is_event_free(subject, time) {
+            + if each == position and is_event_free(subject, time) {
               count_covering(subject.periods[..at], time)
             } else {
               0
@@ -147,10 +147,12 @@ fn add_boundaries(edit all: List<Boundary>, subject: Subject, slot: Size) {
       through = min(through, event - 1)
     }
 
-    all.push(Boundary { time: period.from, slot, step: 1 })
+    all.push(Boundary { time: period.from, subject: position, step: 1 })
 
     // A period that lasts through the latest possible time never ends.
-    if through < Int.max_value() { all.push(Boundary { time: through + 1, slot, step: -1 }) }
+    if through < Int.max_value() {
+      all.push(Boundary { time: through + 1, subject: position, step: -1 })
+    }
   }
 }
 
@@ -172,8 +174,8 @@ pub spec fn is_chronological(all: [Boundary]) -> Bool {
   }
 }
 
-pub spec fn steps_through(all: [Boundary], slot: Int, time: Int) -> Int {
-  all.sum(boundary => if boundary.slot == slot and boundary.time <= time {
+pub spec fn steps_through(all: [Boundary], subject: Int, time: Int) -> Int {
+  all.sum(boundary => if boundary.subject == subject and boundary.time <= time {
     boundary.step
   } else {
     0

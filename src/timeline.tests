@@ -2,7 +2,7 @@ fn period(from: Int, through: Int) -> Period { Period { from, through } }
 
 // Returns the times from 0 to 12 at which the subject's boundaries put it at risk.
 fn times_at_risk(subject: Subject) -> List<Int> {
-  all = boundaries([subject], [0])
+  all = boundaries([subject])
   List.filled_by(13, time => Int(time)).filter(time => {
     all.filter(boundary => boundary.time <= time).sum(boundary => boundary.step) > 0
   })
