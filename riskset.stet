@@ -12,9 +12,10 @@ import ./src/chance { has_gained, is_chance, scaling_keeps_error }
 import ./src/matching { Index, is_ordering }
 import ./src/odds { levels, levels_are_few }
 import ./src/pool { Pool, is_member, members_before }
+import ./src/profile { Profile, profiles_of }
 import ./src/rules {
   count_observed_events, is_at_risk, is_event_free, is_first_problem, is_match, is_usable,
-  sets_due_at,
+  sets_due_at, traits_at,
 }
 import ./src/study
 import ./src/sweep { Sweep }
@@ -125,16 +126,11 @@ pub fn sample(subjects: [Subject], design: Design, seed: Int) -> Sample fails In
 
   study.validate(subjects, design)
 
-  index = Index.new(subjects, design.tolerances)
-  proof ordering_is_complete(index.order, subjects.size)
-  slot_of = inverse(index.order)
+  profiles = profiles_of(subjects)
+  index = Index.new(profiles, design.tolerances)
+  proof ordering_is_complete(index.order, profiles.size)
+  moves = moves_of(profiles, inverse(index.order))
   (cases, skipped_repeats) = timeline.cases(subjects, design.repeat_events)
-
-  moves = List.filled_by(subjects.size, subject => Move {
-    time: Int.min_value(),
-    subject,
-    slot: slot_of[subject],
-  })
 
   var sweep = Sweep.new(timeline.boundaries(subjects), moves, subjects.size)
   var rng = random.new(seed), sets = List<MatchedSet>()
@@ -155,7 +151,7 @@ pub fn sample(subjects: [Subject], design: Design, seed: Int) -> Sample fails In
     set = MatchedSet {
       time: case.time,
       case: case.subject,
-      controls: subjects_in(slots, index.order),
+      controls: subjects_in(slots, index.order, profiles),
       candidates: pool.size,
       is_short: pool.size < design.controls_per_case,
     }
@@ -209,15 +205,20 @@ fn overall_chances(take chances: List<F64>, sets: [MatchedSet]) -> List<F64> {
 }
 
 // Returns the subjects in these slots, in order of position.
-fn subjects_in(slots: [Size], order: [Size]) -> List<Size> {
-  proved require are_different(slots) and are_different(order)
-  proved require every slot in slots { slot < order.size }
-  claim result.size == slots.size and is_ascending(result)
-  claim every subject in result {
-    any slot in slots { slot < order.size and order[slot] == subject }
+fn subjects_in(slots: [Size], order: [Size], profiles: [Profile]) -> List<Size> {
+  proved require every slot in slots { slot < order.size and order[slot] < profiles.size }
+  proved require every i in 0..slots.size {
+    every j in 0..i {
+      profiles[order[slots[j]]].subject != profiles[order[slots[i]]].subject
+    }
   }
 
-  slots.map(slot => order[slot]).sorted()
+  claim result.size == slots.size and is_ascending(result)
+  claim every subject in result {
+    any slot in slots { profiles[order[slot]].subject == subject }
+  }
+
+  slots.map(slot => profiles[order[slot]].subject).sorted()
 }
 
 fn chosen_in(sets: [MatchedSet], chances: [F64]) -> List<Chosen> {
@@ -256,15 +257,26 @@ fn chosen_in(sets: [MatchedSet], chances: [F64]) -> List<Chosen> {
   chosen
 }
 
-// Returns the slot of each subject.
+// Returns, for each profile, the move that takes its subject to its slot.
+fn moves_of(profiles: [Profile], slot_of: [Size]) -> List<Move> {
+  proved require slot_of.size == profiles.size
+
+  List.filled_by(profiles.size, at => Move {
+    time: profiles[at].since,
+    subject: profiles[at].subject,
+    slot: slot_of[at],
+  })
+}
+
+// Returns the slot of each profile.
 fn inverse(order: [Size]) -> List<Size> {
-  proved require are_different(order) and every subject in order { subject < order.size }
+  proved require are_different(order) and every profile in order { profile < order.size }
   claim every slot in result { slot < order.size }
   claim result.size == order.size
-    and every slot, subject in order { subject < result.size and result[subject] == slot }
+    and every slot, profile in order { profile < result.size and result[profile] == slot }
 
   var slots = List.filled(order.size, Size(0))
-  for slot, subject in order { slots[subject] = slot }
+  for slot, profile in order { slots[profile] = slot }
 
   slots
 }
@@ -275,7 +287,11 @@ spec fn is_candidate(subjects: [Subject], design: Design, case: Case, subject: I
   0 <= subject < subjects.size
     and case.subject < subjects.size
     and is_at_risk(subjects[subject], case.time)
-    and is_match(subjects[subject], subjects[case.subject], design.tolerances)
+    and is_match(
+      traits_at(subjects[subject], case.time),
+      traits_at(subjects[case.subject], case.time),
+      design.tolerances,
+    )
 }
 
 spec fn follows_the_rules(set: MatchedSet, subjects: [Subject], design: Design) -> Bool {

@@ -1,12 +1,13 @@
-// Finds the subjects that match a case, without looking at each of them.
+// Finds the profiles that match a case's, without looking at each of them.
 //
-// The subjects are lined up in the order of a k-d tree's leaves, where a subject's place is called
-// its slot. Similar subjects end up side by side, so a case's matches are a few runs of slots.
+// The profiles are lined up in the order of a k-d tree's leaves, where a profile's place is called
+// its slot. Similar profiles end up side by side, so a case's matches are a few runs of slots.
 
 part matching_proofs
 
+import ./profile { Profile }
 import ./rules { is_match }
-import ./study { Subject, Tolerance }
+import ./study { Tolerance }
 import ./tally { Tally }
 
 const leaf_size = 32
@@ -16,7 +17,7 @@ const max_slots = Size.largest()
 pub data Run { from: Size, to: Size }
 
 pub type Index {
-  // The subject in each slot.
+  // The profile in each slot.
   pub readonly order: List<Size>,
   // For each axis, every slot's coordinate. A leaf is searched much faster here than in its Points,
   // whose lists are scattered in memory.
@@ -28,9 +29,9 @@ pub type Index {
     and every column in @columns { column.size == @order.size }
   claim @root.run.from == 0 and @root.run.to == @order.size and bounds_columns(@root, @columns)
 
-// The first coordinate is a number that stands for the subject's labels, and has a tolerance of 0.
+// The first coordinate is a number that stands for the profile's labels, and has a tolerance of 0.
 // The others are its measures.
-data Point { subject: Size, coordinates: List<Int> }
+data Point { profile: Size, coordinates: List<Int> }
 
 // `extents` bounds the coordinates of the points in `run`, on each axis.
 type Node { run: Run, extents: List<Extent>, halves: Box<Halves>? }
@@ -49,26 +50,32 @@ fn Run.is_half_of(self, whole: Run) -> Bool {
   whole.size() > leaf_size and 0 <= @size() <= (whole.size() + 1) / 2
 }
 
-pub fn Index.new(subjects: [Subject], measure_tolerances: [Tolerance]) -> Index {
-  proved require every subject in subjects { subject.measures.size == measure_tolerances.size }
-  claim is_ordering(result.order, subjects.size)
-  claim every a in 0..subjects.size {
-    every b in 0..subjects.size {
-      result.are_near(a, b)
-        == is_match(subjects[result.order[a]], subjects[result.order[b]], measure_tolerances)
+pub fn Index.new(profiles: [Profile], measure_tolerances: [Tolerance]) -> Index {
+  proved require every profile in profiles {
+    profile.traits.measures.size == measure_tolerances.size
+  }
+
+  claim is_ordering(result.order, profiles.size)
+  claim every a in 0..profiles.size {
+    every b in 0..profiles.size {
+      result.are_near(a, b) == is_match(
+        profiles[result.order[a]].traits,
+        profiles[result.order[b]].traits,
+        measure_tolerances,
+      )
     }
   }
 
-  var tolerances: List<Tolerance> = [0], points = points_of(subjects)
+  var tolerances: List<Tolerance> = [0], points = points_of(profiles)
   tolerances.extend(measure_tolerances)
   spec unarranged = points
   root = arrange(edit points, 0, tolerances)
   columns = List.filled_by(tolerances.size, axis => points.map(point => point.coordinates[axis]))
   proof columns_are_bounded(root, points, columns)
-  order = points.map(point => point.subject)
-  proof permutation_map(points, unarranged, point => Int(point.subject))
-  prove unarranged.map(point => Int(point.subject)) == range_list(0, subjects.size)
-  prove order.map(each => Int(each)) == points.map(point => Int(point.subject))
+  order = points.map(point => point.profile)
+  proof permutation_map(points, unarranged, point => Int(point.profile))
+  prove unarranged.map(point => Int(point.profile)) == range_list(0, profiles.size)
+  prove order.map(each => Int(each)) == points.map(point => Int(point.profile))
   Index { order, columns, tolerances, root }
 }
 
@@ -87,19 +94,19 @@ pub fn Index.matches(self, slot: Size, at_risk: Tally) -> List<Run> {
   runs
 }
 
-fn points_of(subjects: [Subject]) -> List<Point> {
-  claim result.size == subjects.size
-  claim every i, point in result { point.subject == i and stands_for(point, subjects) }
+fn points_of(profiles: [Profile]) -> List<Point> {
+  claim result.size == profiles.size
+  claim every i, point in result { point.profile == i and stands_for(point, profiles) }
 
   var first_with_labels = Map<List<Text>, Size>(), points = List<Point>()
-  for position, subject in subjects {
+  for position, profile in profiles {
     invariant points.size == position
-    invariant every labels, first in first_with_labels { first == first_with(subjects, labels) }
-    invariant every i in 0..position { first_with_labels.has(subjects[i].labels) }
+    invariant every labels, first in first_with_labels { first == first_with(profiles, labels) }
+    invariant every i in 0..position { first_with_labels.has(profiles[i].traits.labels) }
 
-    var coordinates: List<Int> = [first_with_labels.get_or_insert(subject.labels, position)]
-    coordinates.extend(subject.measures)
-    points.push(Point { subject: position, coordinates })
+    var coordinates: List<Int> = [first_with_labels.get_or_insert(profile.traits.labels, position)]
+    coordinates.extend(profile.traits.measures)
+    points.push(Point { profile: position, coordinates })
   }
 
   points

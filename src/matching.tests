@@ -1,7 +1,14 @@
 import random
+import ./profile { profiles_of }
+import ./study { Subject }
 
 fn subject_with(take labels: List<Text>, take measures: List<Int>) -> Subject {
   Subject { periods: [], labels, measures }
+}
+
+// None of these subjects has changes, so each has one profile, at its own position.
+fn index_of(subjects: [Subject], tolerances: [Tolerance]) -> Index {
+  Index.new(profiles_of(subjects), tolerances)
 }
 
 fn all_at_risk(size: Size) -> Tally {
@@ -25,17 +32,17 @@ test "labels have to be the same, each in its own place" {
     subject_with(["a", "bc"], []),
   ]
 
-  expect Index.new(subjects, []).matches_of(0) == [0, 3]
+  expect index_of(subjects, []).matches_of(0) == [0, 3]
 }
 
 test "a measure can differ by its whole tolerance, and no more" {
-  index = Index.new([37, 38, 40, 42, 43].map(age => subject_with([], [age])), [2])
+  index = index_of([37, 38, 40, 42, 43].map(age => subject_with([], [age])), [2])
   expect index.matches_of(2) == [1, 2, 3]
 }
 
 test "measures and tolerances can be as large as an Int" {
   subjects = [Int.min_value(), -1, 0, Int.max_value()].map(n => subject_with([], [n]))
-  index = Index.new(subjects, [Int.max_value()])
+  index = index_of(subjects, [Int.max_value()])
   expect index.matches_of(0) == [0, 1]
   expect index.matches_of(3) == [2, 3]
 }
@@ -47,7 +54,7 @@ test "it finds the same matches as comparing every pair" (seed: u32, size: u8) {
     subject_with(["{rng.below(2)}"], tolerances.map(_ => rng.between(-8, 8)))
   })
 
-  index = Index.new(subjects, tolerances)
+  index = index_of(subjects, tolerances)
   for position, case in subjects {
     var expected = List<Size>()
     for other, subject in subjects {
@@ -65,7 +72,7 @@ test "it finds the same matches as comparing every pair" (seed: u32, size: u8) {
 test "leaving out those that aren't at risk loses no match that is" (seed: u32) {
   var rng = random.new(seed), at_risk = Tally.new(600)
   subjects = List.filled_by(600, _ => subject_with([], List.filled_by(3, _ => rng.below(20))))
-  index = Index.new(subjects, [6, 6, 6])
+  index = index_of(subjects, [6, 6, 6])
   one_in = each(2, 20, 200)
   for slot in 0..600 { at_risk.add(slot, Int(rng.below(one_in) == 0)) }
 
@@ -84,8 +91,8 @@ test "leaving out those that aren't at risk loses no match that is" (seed: u32) 
 
 test "matches on labels alone, or on one measure, are a single run" {
   var rng = random.new(1)
-  by_label = Index.new(List.filled_by(500, _ => subject_with(["{rng.below(9)}"], [])), [])
-  by_measure = Index.new(List.filled_by(500, _ => subject_with([], [rng.below(99)])), [7])
+  by_label = index_of(List.filled_by(500, _ => subject_with(["{rng.below(9)}"], [])), [])
+  by_measure = index_of(List.filled_by(500, _ => subject_with([], [rng.below(99)])), [7])
   at_risk = all_at_risk(500)
   for slot in 0..500 {
     expect by_label.matches(slot, at_risk).size == 1 and by_measure.matches(slot, at_risk).size == 1

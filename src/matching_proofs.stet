@@ -27,14 +27,15 @@ spec fn Index.adds_matches(
   }
 }
 
-spec fn first_with(subjects: [Subject], labels: [Text]) -> Int {
-  subjects.find_where(subject => subject.labels == labels) else -1
+spec fn first_with(profiles: [Profile], labels: [Text]) -> Int {
+  profiles.find_where(profile => profile.traits.labels == labels) else -1
 }
 
-spec fn stands_for(point: Point, subjects: [Subject]) -> Bool {
-  point.subject < subjects.size
+spec fn stands_for(point: Point, profiles: [Profile]) -> Bool {
+  point.profile < profiles.size
     and point.coordinates
-      == [first_with(subjects, subjects[point.subject].labels)] + subjects[point.subject].measures
+      == [first_with(profiles, profiles[point.profile].traits.labels)]
+        + profiles[point.profile].traits.measures
 }
 
 spec fn is_split(run: Run, halves: Halves) -> Bool {

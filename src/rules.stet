@@ -1,5 +1,6 @@
 // The rules in the words of the spec. The claims are written in these terms, and no code uses them.
 
+import ./profile { Traits }
 import ./study { Change, Design, Reason, Repeats, Subject, Tolerance }
 
 pub spec fn is_observed(subject: Subject, time: Int) -> Bool {
@@ -34,7 +35,21 @@ pub spec fn is_at_risk(subject: Subject, time: Int) -> Bool {
   is_observed(subject, time) and is_event_free(subject, time)
 }
 
-pub spec fn is_match(subject: Subject, case: Subject, tolerances: [Tolerance]) -> Bool {
+// Whether this is the latest of the changes at or before `time`.
+pub spec fn is_in_force(change: Change, changes: [Change], time: Int) -> Bool {
+  change.time <= time and every other in changes { not (change.time < other.time <= time) }
+}
+
+pub spec fn traits_at(subject: Subject, time: Int) -> Traits {
+  opaque
+  if subject.changes.first_where(each => is_in_force(each, subject.changes, time)) is some(change) {
+    Traits { labels: change.labels, measures: change.measures }
+  } else {
+    Traits { labels: subject.labels, measures: subject.measures }
+  }
+}
+
+pub spec fn is_match(subject: Traits, case: Traits, tolerances: [Tolerance]) -> Bool {
   subject.labels == case.labels
     and subject.measures.size == tolerances.size
     and case.measures.size == tolerances.size

@@ -1,0 +1,148 @@
+// Checks that a set matches on the traits that subjects had at its time.
+
+import riskset { Change, Design, InvalidSubject, Period, Sample, Subject }
+
+const one_control = Design { controls_per_case: 1 }
+const two_controls = Design { controls_per_case: 2 }
+const observed = Subject { periods: [Period { from: 1, through: 100 }] }
+const basic = Subject { ..observed, labels: ["basic"] }
+const premium = Subject { ..observed, labels: ["premium"] }
+
+fn to(plan: Str, time: Int) -> Change { Change { time, labels: [plan] } }
+
+// With more places than subjects, each set has all of its candidates.
+fn candidates(subjects: [Subject]) -> List<List<Size>> {
+  riskset.sample(subjects, Design { controls_per_case: 99 }, 1).sets.map(set => set.controls)
+}
+
+fn with_one_upgrade() -> List<Subject> {
+  [
+    Subject { ..basic, events: [10] },
+    Subject { ..premium, events: [60] },
+    Subject { ..basic, changes: [to("premium", 50)] },
+    basic,
+    premium,
+  ]
+}
+
+test "a subject that's a candidate on two plans has one chance, and is listed once" {
+  subjects = with_one_upgrade()
+  expect candidates(subjects) == [[2, 3], [2, 4]]
+
+  samples = List.filled_by(40, seed => riskset.sample(subjects, one_control, seed))
+  for sample in samples {
+    expect sample.sets.map(set => (set.time, Int(set.candidates))) == [(10, 2), (60, 2)]
+    expect sample.chances == [1.0, 1.0, 0.75, 0.5, 0.5]
+  }
+
+  twice = samples.first_where(sample => sample.sets.all(set => set.controls == [2]))
+    else panic("one seed in four draws it twice")
+  expect twice.chosen.map(chosen => chosen.subject) == [0, 1, 2]
+  expect twice.chosen[2].weight == 4.0 / 3.0
+}
+
+test "changes that restate a plan, or come after every set, alter no candidate or chance" {
+  var subjects = with_one_upgrade()
+  subjects[3].changes = [to("basic", 5), to("basic", 55)]
+  subjects[4].changes = [to("basic", 61)]
+  expect candidates(subjects) == [[2, 3], [2, 4]]
+  expect riskset.sample(subjects, one_control, 1).chances == [1.0, 1.0, 0.75, 0.5, 0.5]
+}
+
+test "a change at the very time of a set counts, for the case and for the others" {
+  subjects = [
+    Subject { ..basic, events: [20], changes: [to("premium", 20)] },
+    Subject { ..basic, changes: [to("premium", 20)] },
+    Subject { ..basic, changes: [to("premium", 21)] },
+    Subject { ..premium, changes: [to("basic", 20)] },
+    Subject { ..premium, changes: [to("basic", 21)] },
+  ]
+
+  sample = riskset.sample(subjects, Design { controls_per_case: 3 }, 1)
+  expect sample.sets.map(set => set.controls) == [[1, 4]] and sample.sets[0].is_short
+  expect sample.subjects_without_chance == 2
+}
+
+fn measuring(measure: Int, changes: [(Int, Int)]) -> Subject {
+  Subject {
+    ..observed,
+    measures: [measure],
+    changes: changes.map(((time, later)) => Change { time, measures: [later] }),
+  }
+}
+
+test "a measure is that of the latest change so far, however the changes are listed" {
+  subjects = [
+    Subject { ..measuring(100, [(70, 300), (30, 200)]), events: [50] },
+    measuring(100, [(40, 205)]),
+    measuring(200, [(50, 206)]),
+    measuring(195, [(10, 400), (45, 195)]),
+  ]
+
+  sample = riskset.sample(subjects, Design { ..two_controls, tolerances: [5] }, 1)
+  expect sample.sets.map(set => set.controls) == [[1, 3]]
+  expect sample.sets[0].candidates == 2 and not sample.sets[0].is_short
+  expect sample.subjects_without_chance == 1
+}
+
+test "a change in a gap takes effect, and none puts a subject at risk" {
+  periods: List<Period> = [Period { from: 1, through: 20 }, Period { from: 41, through: 100 }]
+  subjects = [
+    Subject { ..basic, periods, changes: [to("premium", 30)] },
+    Subject { ..premium, events: [35] },
+    Subject { ..premium, events: [50] },
+    Subject { ..basic, events: [5], changes: [to("premium", 8)] },
+  ]
+
+  sample = riskset.sample(subjects, two_controls, 1)
+  expect sample.sets.map(set => set.time) == [5, 35, 50]
+  expect sample.sets.map(set => set.controls) == [[0], [2], [0]]
+  expect sample.sets.all(set => set.is_short)
+  expect sample.chances == [1.0, 1.0, 1.0, 1.0]
+}
+
+test "a repeat's set uses its own time" {
+  subjects = [Subject { ..basic, events: [10, 60], changes: [to("premium", 30)] }, basic, premium]
+
+  firsts = riskset.sample(subjects, one_control, 1)
+  expect firsts.sets.map(set => set.controls) == [[1]]
+  expect firsts.skipped_repeats == 1 and firsts.subjects_without_chance == 1
+
+  all = riskset.sample(subjects, Design { ..one_control, repeat_events: :include }, 1)
+  expect all.sets.map(set => set.time) == [10, 60]
+  expect all.sets.map(set => set.controls) == [[1], [2]]
+  expect all.subjects_without_chance == 0
+}
+
+fn sample_beside_a_case(take changes: List<Change>) -> Sample {
+  subjects = [Subject { ..premium, events: [50] }, Subject { ..basic, changes }]
+  riskset.sample(subjects, one_control, 1)
+}
+
+test "changes that conflict or have the wrong labels are refused, and identical ones count once" {
+  expect sample_beside_a_case([
+    to("premium", 40),
+    to("basic", 70),
+    to("gold", 40),
+  ]) fails InvalidSubject { subject: 1, reason: :conflicting_changes(40) }
+  expect sample_beside_a_case([
+    Change { time: 500, labels: ["basic", "north"] },
+  ]) fails InvalidSubject { subject: 1, reason: :wrong_label_count_in_change(500) }
+
+  sets = sample_beside_a_case([to("premium", 40), to("basic", 70), to("premium", 40)]).sets
+  expect sets.map(set => set.controls) == [[1]] and sets[0].candidates == 1
+}
+
+test "changes can be at the first and last possible times" {
+  (first, last) = (Int.min_value(), Int.max_value())
+  forever = Subject { ..basic, periods: [Period { from: first, through: last }] }
+  subjects = [
+    Subject { ..forever, events: [first], changes: [to("premium", first)] },
+    Subject { ..forever, events: [last], changes: [to("gold", last)] },
+    Subject { ..forever, changes: [to("premium", first)] },
+    Subject { ..forever, changes: [to("gold", last)] },
+    forever,
+  ]
+
+  expect candidates(subjects) == [[2], [3]]
+}
