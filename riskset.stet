@@ -42,6 +42,10 @@ pub data MatchedSet {
   candidates: Size,
   // True if there were fewer candidates than the design asks for. They're then all controls.
   is_short: Bool,
+  // The traits that the case had at `time`. They have defaults so that a caller can build a set
+  // without them.
+  labels: List<Text> = [],
+  measures: List<Int> = [],
 }
 
 pub data Chosen {
@@ -77,7 +81,7 @@ pub fn sample(subjects: [Subject], design: Design, seed: Int) -> Sample fails In
   }
 
   // Every event that's due a set has one, and there are no others. Each set has the right number of
-  // controls, and they all qualify.
+  // controls, they all qualify, and it reports its case's traits.
   claim if succeeds {
     has_the_sets_due(result.sets, subjects, design)
       and every set in result.sets { follows_the_rules(set, subjects, design) }
@@ -148,12 +152,15 @@ pub fn sample(subjects: [Subject], design: Design, seed: Int) -> Sample fails In
     proof pool_has_the_candidates(pool, sweep.at_risk.counts, index.order, subjects, design, case)
 
     slots = pool.draw(edit rng, min(design.controls_per_case, pool.size), sweep.at_risk)
+    traits = profiles[sweep.latest[case.subject]].traits
     set = MatchedSet {
       time: case.time,
       case: case.subject,
       controls: subjects_in(slots, index.order, profiles),
       candidates: pool.size,
       is_short: pool.size < design.controls_per_case,
+      labels: traits.labels,
+      measures: traits.measures,
     }
 
     prove follows_the_rules(set, subjects, design) by {
@@ -297,6 +304,8 @@ spec fn is_candidate(subjects: [Subject], design: Design, case: Case, subject: I
 spec fn follows_the_rules(set: MatchedSet, subjects: [Subject], design: Design) -> Bool {
   case = Case { time: set.time, subject: set.case }
   set.case < subjects.size
+    and set.labels == traits_at(subjects[set.case], set.time).labels
+    and set.measures == traits_at(subjects[set.case], set.time).measures
     and (every control in set.controls { is_candidate(subjects, design, case, control) })
     and is_ascending(set.controls)
     and not set.controls.has(set.case)

@@ -14,13 +14,17 @@ rm -f src/main.tests
 cat > src/main.stet <<'END'
 must not panic
 
-import local/riskset { Design, Sample }
+import local/riskset { Design, MatchedSet, Sample, Subject }
 
 fn main() {
   _ = riskset.sample([], Design { controls_per_case: 1 }, 1)
 
   // A program that was written before a sample had its counts still has to build.
   _ = Sample { sets: [], chosen: [], chances: [] }
+
+  // So does one that was written before traits could change.
+  _ = Subject { periods: [], events: [], labels: [], measures: [] }
+  _ = MatchedSet { time: 0, case: 0, controls: [], candidates: 0, is_short: true }
 }
 END
 

@@ -32,6 +32,7 @@ test "a subject that's a candidate on two plans has one chance, and is listed on
   samples = List.filled_by(40, seed => riskset.sample(subjects, one_control, seed))
   for sample in samples {
     expect sample.sets.map(set => (set.time, Int(set.candidates))) == [(10, 2), (60, 2)]
+    expect sample.sets.map(set => set.labels) == [["basic"], ["premium"]]
     expect sample.chances == [1.0, 1.0, 0.75, 0.5, 0.5]
   }
 
@@ -60,6 +61,7 @@ test "a change at the very time of a set counts, for the case and for the others
 
   sample = riskset.sample(subjects, Design { controls_per_case: 3 }, 1)
   expect sample.sets.map(set => set.controls) == [[1, 4]] and sample.sets[0].is_short
+  expect sample.sets[0].labels == ["premium"] and sample.sets[0].measures.is_empty()
   expect sample.subjects_without_chance == 2
 }
 
@@ -82,6 +84,7 @@ test "a measure is that of the latest change so far, however the changes are lis
   sample = riskset.sample(subjects, Design { ..two_controls, tolerances: [5] }, 1)
   expect sample.sets.map(set => set.controls) == [[1, 3]]
   expect sample.sets[0].candidates == 2 and not sample.sets[0].is_short
+  expect sample.sets[0].measures == [200] and sample.sets[0].labels.is_empty()
   expect sample.subjects_without_chance == 1
 }
 
@@ -105,12 +108,13 @@ test "a repeat's set uses its own time" {
   subjects = [Subject { ..basic, events: [10, 60], changes: [to("premium", 30)] }, basic, premium]
 
   firsts = riskset.sample(subjects, one_control, 1)
-  expect firsts.sets.map(set => set.controls) == [[1]]
+  expect firsts.sets.map(set => set.controls) == [[1]] and firsts.sets[0].labels == ["basic"]
   expect firsts.skipped_repeats == 1 and firsts.subjects_without_chance == 1
 
   all = riskset.sample(subjects, Design { ..one_control, repeat_events: :include }, 1)
   expect all.sets.map(set => set.time) == [10, 60]
   expect all.sets.map(set => set.controls) == [[1], [2]]
+  expect all.sets.map(set => set.labels) == [["basic"], ["premium"]]
   expect all.subjects_without_chance == 0
 }
 
