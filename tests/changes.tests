@@ -1,5 +1,6 @@
 // Checks that a set matches on the traits that subjects had at its time.
 
+import random
 import riskset { Change, Design, InvalidSubject, Period, Sample, Subject }
 
 const one_control = Design { controls_per_case: 1 }
@@ -149,4 +150,62 @@ test "changes can be at the first and last possible times" {
   ]
 
   expect candidates(subjects) == [[2], [3]]
+}
+
+const last_day = 730
+
+// Subscribers in odd positions have an exposure that does nothing, but they're likelier to move to
+// a plan that people leave three times as fast.
+fn subscribers() -> List<Subject> {
+  var rng = random.new(1)
+  List.filled_by(30_000, position => {
+    is_due = rng.chance(if position % 2 == 1 { 0.7 } else { 0.2 })
+    upgrade = 2 + rng.below(698)
+
+    // This is how many days it would stay on the basic plan, where premium days count as three.
+    patience = -(1.0 - rng.float()).ln() * 12_000.0
+    basic_days = if is_due { min(patience, F64(upgrade - 1)) } else { patience }
+    leaves = 1 + (basic_days + (patience - basic_days) / 3.0).to_int_clamped(0, last_day)
+    Subject {
+      periods: [Period { from: 1, through: min(leaves, last_day) }],
+      events: if leaves <= last_day { [leaves] } else { [] },
+      labels: ["basic"],
+      changes: if is_due { [to("premium", upgrade)] } else { [] },
+    }
+  })
+}
+
+// Mantel and Haenszel's estimate. Every set is the same size, so it compares the two kinds of mixed
+// pair.
+fn exposure_ratio(sample: Sample) -> F64 {
+  var pairs = [0, 0]
+  for set in sample.sets {
+    pairs[set.case % 2] += set.controls.count(control => control % 2 != set.case % 2)
+  }
+
+  F64(pairs[1]) / F64(pairs[0])
+}
+
+fn plan_on(day: Int, subject: Subject) -> Text {
+  if subject.changes.any(change => change.time <= day) { "premium" } else { "basic" }
+}
+
+// The other tests take the rule as given. This one asks whether it gives a sound study.
+test "a harmless exposure looks harmless if the changes of plan are listed, and harmful if not" {
+  subjects = subscribers()
+  design = Design { controls_per_case: 4 }
+  sample = riskset.sample(subjects, design, 1)
+  for set in sample.sets {
+    plan = plan_on(set.time, subjects[set.case])
+    expect set.labels == [plan] and set.controls.size == 4
+    expect set.controls.all(control => plan_on(set.time, subjects[control]) == plan)
+  }
+
+  expect 0.85 < exposure_ratio(sample) < 1.15
+
+  // Each subscriber is counted once, however many plans it had.
+  expect sample.chosen.sum(chosen => chosen.weight).is_near(30_000.0, 1000.0)
+
+  first_plans = subjects.map(subject => Subject { ..subject, changes: [] })
+  expect 1.25 < exposure_ratio(riskset.sample(first_plans, design, 1)) < 1.55
 }

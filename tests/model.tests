@@ -2,20 +2,29 @@
 // it.
 
 import random { Rng }
-import riskset { Design, Period, Repeats, Subject, Tolerance }
+import riskset { Change, Design, MatchedSet, Period, Repeats, Subject, Tolerance }
 
 fn was_present(subject: Subject, time: Int) -> Bool {
   subject.periods.any(period => period.from <= time and time <= period.through)
 }
 
+// Returns a change that would only restate what the subject has at this time.
+fn traits_then(subject: Subject, time: Int) -> Change {
+  latest = subject.changes.filter(change => change.time <= time).max_by(change => change.time)
+    else return Change { time, labels: subject.labels, measures: subject.measures }
+  Change { ..latest, time }
+}
+
 fn candidates(subjects: [Subject], design: Design, case: Size, time: Int) -> List<Size> {
+  wanted = traits_then(subjects[case], time)
   var found = List<Size>()
   for position, subject in subjects {
+    traits = traits_then(subject, time)
     is_near = every i, tolerance in design.tolerances {
-      (subject.measures[i] - subjects[case].measures[i]).abs() <= tolerance
+      (traits.measures[i] - wanted.measures[i]).abs() <= tolerance
     }
 
-    is_match = is_near and subject.labels == subjects[case].labels
+    is_match = is_near and traits.labels == wanted.labels
     is_at_risk = was_present(subject, time) and subject.events.all(event => event > time)
     if position != case and is_match and is_at_risk { found.push(position) }
   }
@@ -69,6 +78,26 @@ fn random_study(edit rng: Rng, size: Size, repeat_events: Repeats) -> (List<Subj
   (subjects, design)
 }
 
+// The changes are in no order, fall inside and outside the periods, and often return to earlier
+// traits. Some are listed twice.
+fn changing_study(edit rng: Rng, size: Size, repeat_events: Repeats) -> (List<Subject>, Design) {
+  var (subjects, design) = random_study(edit rng, size, repeat_events)
+  for edit subject in subjects {
+    for _ in 0..rng.below(6) {
+      time = rng.between(-8, 32)
+      change = subject.changes.first_where(listed => listed.time == time) else Change {
+        time,
+        labels: subject.labels.map(_ => "{rng.below(2)}"),
+        measures: subject.measures.map(_ => rng.between(-5, 5)),
+      }
+
+      subject.changes.push(change)
+    }
+  }
+
+  (subjects, design)
+}
+
 fn expect_agreement(subjects: [Subject], design: Design, seed: Int) {
   sample = riskset.sample(subjects, design, seed)
   expect sample.sets.map(set => (set.time, set.case)) == events_with_sets(subjects, design)
@@ -78,6 +107,8 @@ fn expect_agreement(subjects: [Subject], design: Design, seed: Int) {
   var had_a_chance = Set<Size>()
   for set in sample.sets {
     pool = candidates(subjects, design, set.case, set.time)
+    traits = traits_then(subjects[set.case], set.time)
+    expect set.labels == traits.labels and set.measures == traits.measures
     expect set.candidates == pool.size
     expect set.is_short == (pool.size < design.controls_per_case)
     expect set.controls.size == min(pool.size, design.controls_per_case)
@@ -116,6 +147,18 @@ test "small studies agree with the model" (seed: u32, size: u8) {
 test "studies that need deep trees agree with the model" {
   var rng = random.new(each(0..6))
   (subjects, design) = random_study(edit rng, 700, each(Repeats.all))
+  expect_agreement(subjects, design, 1)
+}
+
+test "small studies with changes agree with the model" (seed: u32, size: u8) {
+  var rng = random.new(seed)
+  (subjects, design) = changing_study(edit rng, Size(size) / 4, each(Repeats.all))
+  expect_agreement(subjects, design, seed)
+}
+
+test "studies with changes that need deep trees agree with the model" {
+  var rng = random.new(each(0..6))
+  (subjects, design) = changing_study(edit rng, 500, each(Repeats.all))
   expect_agreement(subjects, design, 1)
 }
 
@@ -167,6 +210,54 @@ test "reordering the subjects doesn't change anyone's chance" (seed: u32, size: 
   }
 }
 
+// With more places than subjects, each set has all of its candidates.
+fn full_sets(subjects: [Subject], design: Design) -> List<MatchedSet> {
+  riskset.sample(subjects, Design { ..design, controls_per_case: subjects.size + 1 }, 1).sets
+}
+
+test "no later change has any say in a set's candidates" (seed: u32, size: u8) {
+  var rng = random.new(seed)
+  (subjects, design) = changing_study(edit rng, Size(size) / 2, each(Repeats.all))
+  today = rng.between(-5, 25)
+  known = subjects.map(subject => Subject {
+    ..subject,
+    changes: subject.changes.filter(change => change.time <= today),
+  })
+
+  expect full_sets(subjects, design).filter(set => set.time <= today)
+    == full_sets(known, design).filter(set => set.time <= today)
+}
+
+test "changes that only restate alter no set's candidates, and nobody's chance" (
+  seed: u32,
+  size: u8,
+) {
+  var rng = random.new(seed)
+  (subjects, design) = changing_study(edit rng, Size(size) / 2, each(Repeats.all))
+  restated = subjects.map(subject => Subject {
+    ..subject,
+    changes: subject.changes + List.filled_by(3, _ => traits_then(subject, rng.between(-8, 32))),
+  })
+
+  expect full_sets(restated, design) == full_sets(subjects, design)
+  chances = riskset.sample(subjects, design, 1).chances
+  for position, chance in riskset.sample(restated, design, 2).chances {
+    expect chance.is_near(chances[position], 1e-12)
+  }
+}
+
+test "the order in which changes are listed makes no difference to the sample" (
+  seed: u32,
+  size: u8,
+) {
+  var rng = random.new(seed)
+  (subjects, design) = changing_study(edit rng, Size(size) / 2, each(Repeats.all))
+  var shuffled = copy subjects
+  for edit subject in shuffled { rng.shuffle(edit subject.changes) }
+
+  expect riskset.sample(shuffled, design, seed) == riskset.sample(subjects, design, seed)
+}
+
 // This uses no formula for the chances, so it would catch one that the model gets wrong too.
 fn expect_true_chances(subjects: [Subject], design: Design) {
   rounds = 1000
@@ -188,6 +279,12 @@ fn expect_true_chances(subjects: [Subject], design: Design) {
 test "over many seeds, each subject is chosen as often as its chance says" {
   var rng = random.new(each(0..3))
   (subjects, design) = random_study(edit rng, 60, each(Repeats.all))
+  expect_true_chances(subjects, Design { ..design, controls_per_case: 1 })
+}
+
+test "over many seeds, each subject that changes is chosen as often as its chance says" {
+  var rng = random.new(each(0..3))
+  (subjects, design) = changing_study(edit rng, 60, each(Repeats.all))
   expect_true_chances(subjects, Design { ..design, controls_per_case: 1 })
 }
 
