@@ -93,6 +93,7 @@ fn Sweep.apply_boundary(edit self) {
   proved require @done < @boundaries.size
   claim @done == old @done + 1 and @has_the_chances_of(old self)
 
+  @prefetch()
   boundary = @boundaries[@done]
   slot = @slot_of(boundary.subject)
   @settle(boundary.subject)
@@ -116,6 +117,19 @@ fn Sweep.apply_move(edit self) {
   @at_risk.add(move.slot, count)
   @latest[move.subject] = @moved
   @moved += 1
+}
+
+// Starts to load what the coming boundaries need. Each takes a chain of scattered reads to find its
+// slot, and waiting for those would nearly double the time of a large study.
+fn Sweep.prefetch(self) {
+  if @boundaries.get(@done + 16) is some(later) {
+    @latest.prefetch(later.subject)
+    @open_periods.prefetch(later.subject)
+    @settled_chances.prefetch(later.subject)
+  }
+
+  if @boundaries.get(@done + 8) is some(sooner) { @moves.prefetch(@latest[sooner.subject]) }
+  if @boundaries.get(@done + 4) is some(next) { @at_risk.counts.prefetch(@slot_of(next.subject)) }
 }
 
 // The slot that the subject is in now.
