@@ -1,13 +1,16 @@
-// Samples from a million subjects under several designs, and checks some of the sets and chances
-// by brute force.
+// Samples from a million subjects under several designs, and from 200,000 that have ten changes
+// each, and checks some of the sets and chances by brute force.
 
 import random
-import riskset { Design, MatchedSet, Period, Repeats, Subject, Tolerance }
-
-const subject_count = 1_000_000
+import riskset { Change, Design, MatchedSet, Period, Repeats, Subject, Tolerance }
 
 // About one subject in twenty fails, and has this many events, which are listed latest first.
-fn population(label_values: Int, measure_count: Size, event_count: Size) -> List<Subject> {
+fn population(
+  subject_count: Size,
+  label_values: Int,
+  measure_count: Size,
+  event_count: Size,
+) -> List<Subject> {
   var rng = random.new(1)
   List.filled_by(subject_count, _ => {
     from = rng.below(3000)
@@ -22,19 +25,42 @@ fn population(label_values: Int, measure_count: Size, event_count: Size) -> List
   })
 }
 
+// Each subject's changes fall on different days, and are listed latest first.
+fn add_changes(edit subjects: [Subject], change_count: Size, label_values: Int) {
+  var rng = random.new(2)
+  for edit subject in subjects {
+    subject.changes = List.filled_by(change_count, i => Change {
+      time: 4000 - 400 * i - rng.below(400),
+      labels: ["site {rng.below(label_values)}"],
+      measures: subject.measures.map(_ => rng.below(1000)),
+    })
+  }
+}
+
+fn traits_then(subject: Subject, time: Int) -> ([Text], [Int]) {
+  change = subject.changes.first_where(each => each.time <= time)
+    else return (subject.labels, subject.measures)
+  (change.labels, change.measures)
+}
+
 fn is_candidate(subject: Subject, case: Subject, time: Int, design: Design) -> Bool {
+  (labels, measures) = traits_then(subject, time)
+  (case_labels, case_measures) = traits_then(case, time)
   for i, tolerance in design.tolerances {
-    if (subject.measures[i] - case.measures[i]).abs() > tolerance { return false }
+    if (measures[i] - case_measures[i]).abs() > tolerance { return false }
   }
 
-  subject.labels == case.labels
+  labels == case_labels
     and subject.periods.any(period => period.from <= time <= period.through)
     and subject.events.all(event => event > time)
 }
 
 fn is_right(set: MatchedSet, subjects: [Subject], design: Design) -> Bool {
   case = subjects[set.case]
-  set.candidates == subjects.count(subject => is_candidate(subject, case, set.time, design))
+  (labels, measures) = traits_then(case, set.time)
+  set.labels == labels
+    and set.measures == measures
+    and set.candidates == subjects.count(subject => is_candidate(subject, case, set.time, design))
     and set.controls.size == min(set.candidates, design.controls_per_case)
     and set.controls.all(control => is_candidate(subjects[control], case, set.time, design))
 }
@@ -56,15 +82,17 @@ fn try_design(
   tolerances: [Tolerance],
   event_count: Size = 1,
   repeat_events: Repeats = :skip,
+  subject_count: Size = 1_000_000,
+  change_count: Size = 0,
 ) {
-  subjects = population(label_values, tolerances.size, event_count)
+  var subjects = population(subject_count, label_values, tolerances.size, event_count)
+  add_changes(edit subjects, change_count, label_values)
   design = Design { controls_per_case: 5, tolerances, repeat_events }
   start = Clock.monotonic()
   sample = riskset.sample(subjects, design, 1)
   elapsed = Clock.monotonic() - start
-  Console.print(
-    "{label_values} sites, tolerances {tolerances}: {sample.sets.size} sets in {elapsed}"
-  )
+  name = "{label_values} sites, tolerances {tolerances}, {change_count} changes each"
+  Console.print("{name}: {sample.sets.size} sets in {elapsed}")
 
   failed = subjects.count(subject => not subject.events.is_empty())
   skipped = if repeat_events is :skip { failed * (event_count - 1) } else { 0 }
@@ -76,7 +104,7 @@ fn try_design(
     if not is_right(sample.sets[at], subjects, design) { panic("set {at} is wrong") }
   }
 
-  for position in 0..subject_count by 20_000 {
+  for position in 0..subject_count by subject_count / 50 {
     (chance, expected) =
       (sample.chances[position], true_chance(position, sample.sets, subjects, design))
     if not chance.is_near(expected, 1e-10) {
@@ -97,4 +125,5 @@ fn main() {
   try_design(1, [100, 100])
   try_design(20, [100, 100, 100])
   for repeat_events in Repeats.all { try_design(20, [50], event_count: 3, repeat_events) }
+  try_design(20, [50], subject_count: 200_000, change_count: 10)
 }

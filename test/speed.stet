@@ -1,13 +1,17 @@
-// Checks that studies which should take about a second don't take minutes. The limit is on CPU
+// Checks that studies which should take a second or two don't take minutes. The limit is on CPU
 // time, so the scripts that run beside this one don't count against it.
 
 import random
-import riskset { Design, Period, Subject }
+import riskset { Change, Design, Period, Subject }
 import tasks
 
-const limit = 10s
-
-fn is_quick(name: Str, subjects: [Subject], design: Design, set_count: Size) -> Bool {
+fn is_quick(
+  name: Str,
+  subjects: [Subject],
+  design: Design,
+  set_count: Size,
+  limit: Duration = 10s,
+) -> Bool {
   start = Clock.monotonic()
   sets = tasks.isolated(limits: tasks.Limits { cpu: :total(limit) }, () => {
     riskset.sample(subjects, design, 1).sets.size
@@ -110,12 +114,61 @@ fn absent_subjects_are_quick() -> Bool {
   are_quick
 }
 
+// Two machines each list 100,000 changes, in no order. They have as many periods, and one has as
+// many faults, so the time mustn't depend on pairs of any of those.
+fn many_changes_are_quick() -> Bool {
+  var rng = random.new(1)
+  var changes = List.filled_by(100_000, run => Change {
+    time: 10 * run + 3,
+    labels: ["site {rng.below(20)}"],
+    measures: [rng.below(1000)],
+  })
+
+  rng.shuffle(edit changes)
+  machine = Subject {
+    periods: List.filled_by(100_000, run => Period { from: 10 * run, through: 10 * run + 5 }),
+    labels: ["site 0"],
+    measures: [0],
+    changes,
+  }
+
+  faulty = Subject { ..machine, events: List.filled_by(100_000, run => 10 * run + 5) }
+  design = Design { controls_per_case: 5, tolerances: [50], repeat_events: :include }
+  is_quick("many changes", [machine, faulty], design, 100_000)
+}
+
+// Each machine's mileage is read ten times, at one of twenty sites, and one machine in twenty
+// fails.
+fn changing_fleet_is_quick() -> Bool {
+  var rng = random.new(1)
+  machines = List.filled_by(200_000, position => {
+    speed = 1 + rng.below(100)
+    changes = List.filled_by(10, reading => {
+      time = 100 * reading + rng.below(100)
+      Change { time, labels: ["site {rng.below(20)}"], measures: [speed * time] }
+    })
+
+    Subject {
+      periods: [Period { from: 0, through: 1000 }],
+      events: if position % 20 == 0 { [rng.below(1000)] } else { [] },
+      labels: ["site 0"],
+      measures: [0],
+      changes,
+    }
+  })
+
+  design = Design { controls_per_case: 5, tolerances: [1000] }
+  is_quick("a changing fleet", machines, design, 10_000, limit: 30s)
+}
+
 fn main() -> u8 {
   results = [
     long_history_is_quick(),
     histories_of_any_length_are_quick(),
     brief_histories_are_quick(),
     absent_subjects_are_quick(),
+    many_changes_are_quick(),
+    changing_fleet_is_quick(),
   ]
   if results.has(false) { 1 } else { 0 }
 }
