@@ -12,7 +12,7 @@ import ./src/chance { has_gained, is_chance, scaling_keeps_error }
 import ./src/matching { Index, is_ordering }
 import ./src/odds { levels, levels_are_few }
 import ./src/pool { Pool, is_member, members_before }
-import ./src/profile { Profile, profiles_of }
+import ./src/profile { Profile, are_profiles_of, last_profile_has_the_traits, profiles_of }
 import ./src/rules {
   count_observed_events, is_at_risk, is_event_free, is_first_problem, is_match, is_usable,
   sets_due_at, traits_at,
@@ -134,6 +134,7 @@ pub fn sample(subjects: [Subject], design: Design, seed: Int) -> Sample fails In
   index = Index.new(profiles, design.tolerances)
   proof ordering_is_complete(index.order, profiles.size)
   moves = moves_of(profiles, inverse(index.order))
+  prove every at, move in moves { index.order[move.slot] == at }
   (cases, skipped_repeats) = timeline.cases(subjects, design.repeat_events)
 
   var sweep = Sweep.new(timeline.boundaries(subjects), moves, subjects.size)
@@ -148,8 +149,17 @@ pub fn sample(subjects: [Subject], design: Design, seed: Int) -> Sample fails In
 
     // The case's own event has ended its risk by now, so it isn't among its candidates.
     sweep.advance_to(case.time)
+    proof latest_profiles_are_current(sweep.latest, profiles, subjects, design, case.time)
     pool = Pool.new(index.matches(sweep.slot_of(case.subject), sweep.at_risk), sweep.at_risk)
-    proof pool_has_the_candidates(pool, sweep.at_risk.counts, index.order, subjects, design, case)
+    prove every slot, held in index.order {
+      is_member(pool.runs, sweep.at_risk.counts, slot)
+        == (sweep.latest[profiles[held].subject] == held
+          and is_candidate(subjects, design, case, profiles[held].subject))
+    }
+
+    proof pool_has_the_candidates(
+      pool, sweep.at_risk.counts, index.order, sweep.latest, profiles, subjects, design, case,
+    )
 
     slots = pool.draw(edit rng, min(design.controls_per_case, pool.size), sweep.at_risk)
     traits = profiles[sweep.latest[case.subject]].traits
@@ -175,11 +185,11 @@ pub fn sample(subjects: [Subject], design: Design, seed: Int) -> Sample fails In
     prove every subject in 0..subjects.size {
       follows_the_formula(sweep.chance_of(subject), subject, sets + [set], subjects, design)
     } by {
-      levels_are_few(subjects.size)
+      levels_are_few(profiles.size)
       formula_takes_a_set(
         before.chance_of(subject),
         sweep.chance_of(subject),
-        levels(subjects.size) + 1,
+        levels(profiles.size) + 1,
         subject,
         sets,
         set,
@@ -267,6 +277,11 @@ fn chosen_in(sets: [MatchedSet], chances: [F64]) -> List<Chosen> {
 // Returns, for each profile, the move that takes its subject to its slot.
 fn moves_of(profiles: [Profile], slot_of: [Size]) -> List<Move> {
   proved require slot_of.size == profiles.size
+  claim result.size == profiles.size and every at, move in result {
+    move.time == profiles[at].since
+      and move.subject == profiles[at].subject
+      and move.slot == slot_of[at]
+  }
 
   List.filled_by(profiles.size, at => Move {
     time: profiles[at].since,
