@@ -1,5 +1,7 @@
 // The rules in the words of the spec. The claims are written in these terms, and no code uses them.
 
+part rules_proofs
+
 import ./profile { Traits }
 import ./study { Change, Design, Reason, Repeats, Subject, Tolerance }
 
