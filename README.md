@@ -4,7 +4,7 @@ Finding out why machines fail or subscribers leave can mean costly digging into 
 Add it to a Stet program with `stet add PATH_TO_THIS_FOLDER local/riskset`, and then:
 
 ```stet
-import local/riskset { Design, Period, Subject }
+import local/riskset { Change, Design, Period, Subject }
 
 fn main() {
   year: List<Period> = [Period { from: 1, through: 365 }]
@@ -13,7 +13,13 @@ fn main() {
     Subject { periods: year, events: [200], labels: ["north"], measures: [52] },
     Subject { periods: year, labels: ["north"], measures: [47] },
     Subject { periods: year, labels: ["north"], measures: [45] },
-    Subject { periods: year, labels: ["south"], measures: [50] },
+    // This one moves north on day 100, so it can be a control on day 200 but not on day 40.
+    Subject {
+      periods: year,
+      labels: ["south"],
+      measures: [50],
+      changes: [Change { time: 100, labels: ["north"], measures: [53] }],
+    },
   ]
 
   // Draw two controls with the case's label, and a measure within 5 of the case's.
@@ -21,7 +27,8 @@ fn main() {
   sample = riskset.sample(subjects, design, seed: 1)
 
   for set in sample.sets {
-    Console.print("day {set.time}: case {set.case}, controls {set.controls}, short: {set.is_short}")
+    Console.print("day {set.time}: case {set.case}, with {set.labels} and {set.measures}")
+    Console.print("  controls {set.controls}, short: {set.is_short}")
   }
 
   for chosen in sample.chosen {
@@ -44,6 +51,7 @@ Subjects are referred to by their positions in your list. Times and measures are
 | `Subject.events` | When it failed or departed. List them all, in any order. The earliest is its *first event*, whether or not it was observed. Every other is a *repeat*, including a second listing of the same time. |
 | `Subject.labels` | Traits that a control has to share with its case, spelled exactly the same. Every subject needs the same number of them. |
 | `Subject.measures` | Traits in which a control has to be near its case, one for each tolerance. |
+| `Subject.changes` | How its traits change, in any order. Each `Change` has a `time`, and **all** of the `labels` and `measures` that the subject has from then on. |
 | `Design.controls_per_case` | How many controls to draw, at least 1. |
 | `Design.tolerances` | For each measure, the greatest difference allowed, which can be 0. |
 | `Design.unobserved_events` | What to do about an event outside all of its subject's periods. The default is `:refuse`. With `:censor` it gets no set, but still ends the subject's time at risk. This applies to repeats too. |
@@ -51,22 +59,26 @@ Subjects are referred to by their positions in your list. Times and measures are
 
 A subject is at risk while it's under observation and *before* its first event. So one that fails later can be a control, and two that fail at the same time can't be each other's. To treat a repaired machine as new, enter each of its runs as a separate subject.
 
+A set compares the traits that its case had at the set's time with those that each other subject had then. Those are the traits of a subject's latest change at or before that time, or its own if it has none yet. Measures aren't interpolated. A change takes effect even in a gap or outside all periods, but never puts a subject at risk. However often a subject changes, it's one subject, with one position, one chance and one weight.
+
+**A change at the very time of an event counts.** So if the event caused it, as when a plan becomes "cancelled", date it after the event. Otherwise the case is matched on what happened to it, and gets the wrong controls or none.
+
 Including repeats can make a risk look larger than it is, and so can ties. In simulations of a trait that doubles the rate of failure, the sets put the ratio at 2.0 with first events and few ties, but at:
 - **3.3 with `repeat_events: :include`,** at 1.5 events a subject. Those that have failed go on being cases, but are never controls.
 - **2.25 with many ties,** where over a tenth of the subjects left each month. Use the finest times that you have.
 
-`sample` fails with `InvalidSubject { subject, reason }` for a period that ends before it starts, a wrong number of labels or measures, or a refused event. Building a `Design` with no controls or a negative tolerance panics in your own code, so check numbers from outside first.
+`sample` fails with `InvalidSubject { subject, reason }` for a period that ends before it starts, a wrong number of labels or measures, or a refused event. It also fails for a change with a wrong number of labels or measures, even if no set would use it, and for two changes of one subject at the same time that give different traits. Those reasons give the change's time. Building a `Design` with no controls or a negative tolerance panics in your own code, so check numbers from outside first.
 
 ## What you get
 | Field | Meaning |
 |-|-|
-| `sets` | For each event that gets a set, in order of time: its `time`, `case` and `controls`, how many `candidates` there were, and `is_short`. A short set has all of its candidates, which may be none. |
+| `sets` | For each event that gets a set, in order of time: its `time`, `case` and `controls`, how many `candidates` there were, `is_short`, and the `labels` and `measures` that the case had then. A short set has all of its candidates, which may be none. |
 | `chosen` | Each `subject` whose history you need, once, with a `weight` of 1 over its chance. |
 | `chances` | Every subject's overall chance of being chosen. |
 | `skipped_repeats` | How many observed events got no set because they were repeats. It's 0 if the design includes them. |
 | `subjects_without_chance` | How many subjects have a chance of 0, because they were neither a case nor a candidate for any set. |
 
-If you take a `Sample` or a `Design` apart with a pattern, end it with `..`, so that it still builds when a field is added.
+If you take one of these records apart with a pattern, end it with `..`, and if you `match` on a `reason`, give it an `else`. Then it still builds when a field or a reason is added.
 
 Each set is drawn independently, so a subject can be a control more than once. A case's chance is 1. Anyone else's is `1 - ∏(1 - controls / candidates)`, over the sets for which it was a candidate (Samuelsen, 1997). The weights let you reuse the chosen subjects outside their own sets. No weight stands for a subject whose chance is 0, so **weighted totals leave those subjects out.** Check `subjects_without_chance` before you rely on one, since tight matching can leave out much of a population.
 
@@ -79,12 +91,16 @@ With a million subjects and 50,000 cases, a call takes about this long. Here a t
 | Three to five loose measures, with 800 subjects at risk at a time | 10 |
 | Two, three or five loose measures, with a quarter of the subjects at risk at a time | 15, 40 or 65 |
 
+With 200,000 subjects that have ten changes each and 10,000 cases, matched on a label and a measure, a call takes 2 to 3 seconds. One subject with 100,000 changes takes well under a second.
+
 ## What's proved
 For every input, `sample` finishes without a panic, unless it runs out of memory. It refuses all input that has one of the problems listed above, and no other. A refusal names the first such subject, and a problem that it really has. For all other input, whether repeats are skipped or included:
 
 **The sets**
-- Every control was under observation and event-free at its case's time, and meets the matching rules. Nobody is in a set twice, or is their own control.
-- `candidates` is exactly the number of subjects that qualify, including those that fail later.
+- Every control was under observation and event-free at its case's time, and meets the matching rules by the traits that both had then. Nobody is in a set twice, or is their own control.
+- `candidates` is exactly the number of subjects that qualify, including those that fail later. Each counts once, however often it changes.
+- A set reports the labels and measures that its case had at its time.
+- Adding a change doesn't alter a subject's traits at any earlier time, and adding one that only restates its traits doesn't alter them at all. So neither has any say in who qualifies then.
 - A set has as many controls as you asked for, unless there are too few candidates. Then, and only then, it's marked short, and it has all of them.
 - By default, each observed first event has exactly one set, so nobody is a case twice. With `:include`, every observed event has exactly one. There are no other sets, and they're in order of time, and then of case.
 - The sets and `skipped_repeats` add up to the number of observed events. With `:include`, none are skipped.
@@ -105,13 +121,15 @@ For every input, `sample` finishes without a panic, unless it runs out of memory
 - Every recursion has a proved limit on its depth, but your program has to leave the call that much stack.
 
 ## What's only tested
-- That the draws are fair and independent. Tests count how often each choice of controls comes up for two cases, how often each part of a pool of 80,000 is drawn from, and how often each subject is chosen over many seeds, with 1, 2, 3, 5 and 9 controls per case.
+- That the draws are fair and independent. Tests count how often each choice of controls comes up for two cases, how often each part of a pool of 80,000 is drawn from, and how often each subject is chosen over many seeds, with 1, 2, 3, 5 and 9 controls per case. For subjects that change, they count that with 1.
 - That a candidate of a short set has a chance of exactly 1, and not just within rounding of it.
 - That skipping repeats gives exactly the sets, chosen subjects and chances that listing only first events would, down to the controls that a seed draws.
 - That the default gives a sound ratio from a whole failure log, which one simulation of 20,000 machines checks.
-- That reordering the subjects doesn't change their chances.
+- That listing changes of plan gives a sound ratio, which one simulation of 30,000 subscribers checks.
+- That a change which only restates leaves the chances the same to within 1e-12, comparing two samples.
+- That reordering the subjects doesn't change their chances, and that reordering a subject's changes doesn't change the sample.
 - That a seed gives the same sample after a change to this package, which only the demo's output checks.
 - The wording of each refusal.
 - That a program which has `must not panic` can call the package (test/importer.sh).
 
-The sets and chances are also compared with a slow model, on up to 80,000 subjects, and test/large.stet checks some of them by brute force on a million. test/speed.stet checks that neither long histories nor subjects that aren't at risk make a call slow. Nothing checks the times in the table above.
+The sets and chances are also compared with a slow model, on up to 80,000 subjects, and test/large.stet checks some of them by brute force on a million, and on 200,000 with ten changes each. test/speed.stet checks that long histories, many changes and subjects that aren't at risk don't make a call slow. Nothing checks the exact times above.
