@@ -12,7 +12,7 @@ import ./src/chance { has_gained, is_chance, scaling_keeps_error }
 import ./src/matching { Index, is_ordering }
 import ./src/odds { levels, levels_are_few }
 import ./src/pool { Pool, is_member, members_before }
-import ./src/profile { Profile, are_profiles_of, last_profile_has_the_traits, profiles_of }
+import ./src/profile { Profile, are_profiles_of, profiles_of }
 import ./src/rules {
   count_observed_events, is_at_risk, is_event_free, is_first_problem, is_match, is_usable,
   sets_due_at, traits_at,

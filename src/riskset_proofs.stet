@@ -25,6 +25,7 @@ spec fn are_current(latest: [Size], profiles: [Profile], subjects: [Subject], ti
   }
 }
 
+// Of a subject's profiles that have begun by `time`, the last in the list has its traits then.
 proof fn latest_profiles_are_current(
   latest: [Size],
   profiles: [Profile],
@@ -43,12 +44,6 @@ proof fn latest_profiles_are_current(
   }
 
   claim are_current(latest, profiles, subjects, time)
-
-  prove every subject, at in latest {
-    profiles[at].traits == traits_at(subjects[subject], time)
-  } by {
-    last_profile_has_the_traits(profiles, subjects, at, time)
-  }
 }
 
 proof fn pool_has_the_candidates(

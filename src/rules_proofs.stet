@@ -9,7 +9,6 @@ pub proof fn later_change_has_no_say(before: Subject, after: Subject, at: Int, t
   claim traits_at(after, time) == traits_at(before, time)
 
   traits_come_from_the_latest(before, time)
-  traits_come_from_the_latest(after, time)
 }
 
 // A change to the traits that a subject already has alters its traits at no time.
@@ -18,7 +17,6 @@ pub proof fn restating_alters_nothing(before: Subject, after: Subject, at: Int, 
   require gives(after.changes[at], traits_at(before, after.changes[at].time))
   claim traits_at(after, time) == traits_at(before, time)
 
-  traits_come_from_the_latest(before, after.changes[at].time)
   traits_come_from_the_latest(before, time)
   traits_come_from_the_latest(after, time)
 }
