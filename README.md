@@ -91,7 +91,7 @@ With a million subjects and 50,000 cases, a call takes about this long. Here a t
 | Three to five loose measures, with 800 subjects at risk at a time | 10 |
 | Two, three or five loose measures, with a quarter of the subjects at risk at a time | 15, 40 or 65 |
 
-With 200,000 subjects that have ten changes each and 10,000 cases, matched on a label and a measure, a call takes 2 to 3 seconds. One subject with 100,000 changes takes well under a second.
+With 200,000 subjects that have ten changes each and 10,000 cases, matched on a label and a measure, a call takes 2 to 3 seconds. On three loose measures it takes about 20. One subject with 100,000 changes takes well under a second.
 
 ## What's proved
 For every input, `sample` finishes without a panic, unless it runs out of memory. It refuses all input that has one of the problems listed above, and no other. A refusal names the first such subject, and a problem that it really has. For all other input, whether repeats are skipped or included:
