@@ -3,6 +3,9 @@
 
 import ./study { Change, Subject }
 
+// A precondition names this. If it made the call itself, no importer could say `must not panic`.
+pub const start_of_time = Int.min_value()
+
 pub data Traits { labels: [Text], measures: [Int] }
 
 // The subject has these traits from `since` until its next profile in the list begins.
@@ -30,7 +33,7 @@ pub fn profiles_of(subjects: [Subject]) -> List<Profile> {
   // A change at the earliest possible time still takes over, since it's later in the list.
   var all = List.filled_by(subjects.size, position => Profile {
     subject: position,
-    since: Int.min_value(),
+    since: start_of_time,
     traits: Traits { labels: subjects[position].labels, measures: subjects[position].measures },
   })
 
@@ -44,7 +47,7 @@ pub spec fn are_profiles_of(profiles: [Profile], subjects: [Subject]) -> Bool {
   subjects.size <= profiles.size
     and (every position, subject in subjects {
       profiles[position].subject == position
-        and profiles[position].since == Int.min_value()
+        and profiles[position].since == start_of_time
         and profiles[position].traits
           == Traits { labels: subject.labels, measures: subject.measures }
         and has_changes(profiles[subjects.size..], position, subject.changes)

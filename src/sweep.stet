@@ -5,6 +5,7 @@ import ./chance { all_are_chances, either, gains_through_other, has_gained, is_c
 import ./matching { Run, are_ordered, covers }
 import ./odds { Odds, levels, levels_are_few }
 import ./pool { are_flags, is_member }
+import ./profile { start_of_time }
 import ./tally { Tally }
 import ./timeline { Boundary, Move, is_chronological, steps_through }
 
@@ -249,7 +250,7 @@ pub spec fn are_moves_for(moves: [Move], subject_count: Int) -> Bool {
   subject_count <= moves.size
     and (every move in moves { move.subject < subject_count and move.slot < moves.size })
     and (every at in 0..subject_count {
-      moves[at].subject == at and moves[at].time == Int.min_value()
+      moves[at].subject == at and moves[at].time == start_of_time
     })
     and every i in 0..moves.size {
       every j in 0..i {
