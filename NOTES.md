@@ -1,13 +1,13 @@
 # Notes
 
 ## Open questions
-None.
+- Is it right that a subject whose event is dropped can still have a chance, and be listed? The ticket for dropping says that it's left off the histories, with a chance of 0. But it may have been a candidate or a control of an earlier set, or, with repeats included, the case of another. Leaving it off would then break rules 6 to 8, and taking it out of those sets would break rules 2 and 13. So for just those subjects, the rules win: see the line on a dropped event's subject below.
 
 ## Rules that must always hold
 1. Every control was under observation and event-free at its case's time, and meets the matching rules by the traits that both had then.
 2. Nobody who qualifies is overlooked. A subject that fails later remains eligible until then, and so does one that has already been a control.
-3. By default, each observed first event gets exactly one set, and no other event gets one. For accepted input, the sets, chosen subjects and chances are just what I'd get by listing only each subject's first event. If my design includes repeats, every observed event gets exactly one set.
-4. No observed event vanishes: the sets and the reported repeats add up to the number of observed events.
+3. By default, each observed first event gets exactly one set, and no other event gets one. For accepted input, the sets, chosen subjects and chances are just what I'd get by listing only each subject's first event. If my design includes repeats, every observed event gets exactly one set. The one exception is an unmatched event, if my design drops those: it's listed as dropped instead.
+4. No observed event vanishes: the sets, the skipped repeats and the dropped events add up to the number of observed events.
 5. A case gets as many controls as I asked for, and nobody is in a set twice. A case with too few candidates gets all of them, and only such a case is marked short.
 6. The draw is fair, and a subject's reported chance is its real chance of being chosen.
 7. The number of subjects reported as having no chance is exactly the number that are neither a case nor a candidate of any set.
@@ -16,6 +16,7 @@ None.
 10. A set's candidates are exactly the subjects that were at risk and matched its case, by the traits that both had at its time. No later change has any say in who they are.
 11. A subject that changes is still one subject, even if it goes back to earlier traits. It keeps its position, counts once among a set's candidates, and is listed once if it's chosen. It has one chance and one weight, from all the sets that it was a candidate for under any of its traits.
 12. A change that only restates the traits a subject already has alters no set's candidates, and nobody's chance apart from rounding.
+13. When I drop unmatched events, every set has a control, and the sets are exactly those with controls that the same seed gives when I keep them.
 
 ## Other rules
 - A subject's first event is its earliest, however they're listed, and whether or not it was observed. Every other is a repeat, including a second listing of the same time.
@@ -25,7 +26,10 @@ None.
 - If a subject's first event is censored, then by default it's never a case, though its later events were observed.
 - The times for loose matching are acceptable as README.md gives them.
 - Sets at the same time are in order of their cases' positions. Controls and chosen subjects are in order of position too.
-- A case's chance is 1 even if it has no controls, and its history is still listed.
+- An event is unmatched if it's due a set but has no candidates. By default it's kept: its set has no controls, its case's chance is 1, and that history is listed.
+- If the design drops unmatched events, they get no sets, and are listed with their times and subjects in the order that sets have. Skipped repeats and censored events aren't listed. A short set with a control stays.
+- A dropped event doesn't make its subject a case. So that subject has a chance of 0 and isn't listed, unless another set gives it a chance. As a candidate of earlier sets it has the chance that those give it, and is listed if it's drawn. As the case of another set it has a chance of 1.
+- A dropped first event still ends its subject's time at risk, and a repeat doesn't take its place.
 - A subject's traits at a time are those of its latest change at or before that time, and its own before its earliest change. Measures aren't interpolated.
 - A change takes effect even in a gap or outside all periods. It never puts a subject under observation, or makes it eligible again after an event.
 - Each set reports the labels and measures that its case had at the set's time. A repeat's set uses its own time.
