@@ -29,6 +29,7 @@ pub type ControlCount = study.ControlCount
 pub type Tolerance = study.Tolerance
 pub type Unobserved = study.Unobserved
 pub type Repeats = study.Repeats
+pub type Unmatched = study.Unmatched
 pub type InvalidSubject = study.InvalidSubject
 pub type Reason = study.Reason
 
@@ -54,24 +55,31 @@ pub data Chosen {
   weight: F64,
 }
 
-// The counts have defaults so that a caller can build one from just the three lists.
+// An event that got no set because it had no candidates.
+pub data DroppedEvent { time: Int, subject: Size }
+
+// The later fields have defaults so that a caller can build one from just the first three.
 pub data Sample {
-  // One for each observed event that isn't a skipped repeat, in order of time and then of case.
+  // One for each observed event that isn't skipped or dropped, in order of time and then of case.
   sets: List<MatchedSet>,
   // The histories to examine. Each subject that's in any set is here once, in order of position.
   chosen: List<Chosen>,
   // For every subject, its chance of being in at least one set, which doesn't depend on the seed.
-  // It's 1 for a case, and 0 for a subject that was never a candidate.
+  // It's 1 for the case of a set, and 0 for any other subject that was never a candidate.
   chances: List<F64>,
   // The number of observed events that got no set because they were repeats.
   skipped_repeats: Size = 0,
   // The number of subjects whose chance is 0. No weight stands for them, so weighted totals leave
   // them out.
   subjects_without_chance: Size = 0,
+  // In order of time and then of subject. It's empty unless the design drops unmatched events. A
+  // subject here can still be in other sets, and then has a chance and a weight like anyone else.
+  dropped_events: List<DroppedEvent> = [],
 }
 
 // Draws controls for each observed first event, and for observed repeats if the design includes
-// them. The same arguments always give the same sample.
+// them. An event without candidates gets an empty set, unless the design drops it. The same
+// arguments always give the same sample.
 pub fn sample(subjects: [Subject], design: Design, seed: Int) -> Sample fails InvalidSubject
     uses nothing {
   claim terminates
@@ -100,7 +108,8 @@ pub fn sample(subjects: [Subject], design: Design, seed: Int) -> Sample fails In
 
   // No observed event vanishes.
   claim if succeeds {
-    result.sets.size + result.skipped_repeats == count_observed_events(subjects)
+    result.sets.size + result.skipped_repeats + result.dropped_events.size
+      == count_observed_events(subjects)
   }
 
   claim if succeeds and design.repeat_events is :include { result.skipped_repeats == 0 }
@@ -201,12 +210,22 @@ pub fn sample(subjects: [Subject], design: Design, seed: Int) -> Sample fails In
     sets.push(set)
   }
 
+  // This comes after the draws, so that it has no say in them, and before the chances, so that a
+  // dropped event doesn't make its subject a case.
+  dropped_events = if design.unmatched_events is :drop { drop_unmatched(edit sets) } else { [] }
   chances = overall_chances(sweep.finish(), sets)
   proof only_those_with_a_chance_are_in_sets(chances, sets, subjects, design)
   chosen = chosen_in(sets, chances)
   proof those_without_a_chance_are_left_out(chances, sets, subjects, design)
   subjects_without_chance = chances.count(chance => chance == 0.0)
-  Sample { sets, chosen, chances, skipped_repeats, subjects_without_chance }
+  Sample { sets, chosen, chances, skipped_repeats, subjects_without_chance, dropped_events }
+}
+
+// Removes the sets that had no candidates, and returns their events.
+fn drop_unmatched(edit sets: List<MatchedSet>) -> List<DroppedEvent> {
+  unmatched = sets.filter(set => set.candidates == 0)
+  sets.retain(set => set.candidates > 0)
+  unmatched.map(set => DroppedEvent { time: set.time, subject: set.case })
 }
 
 // Returns each subject's chance of being chosen, from its chance of being a control.

@@ -36,12 +36,17 @@ pub type Unobserved = refuse | censor
 // goes on being a case but is never a control.
 pub type Repeats = skip | include
 
+// What to do about an event that's due a set but has no candidates. With `keep`, it gets a set with
+// no controls. With `drop`, it gets none, so weighted totals understate the number of failures.
+pub type Unmatched = keep | drop
+
 pub data Design {
   controls_per_case: ControlCount,
   // For each measure, the most that a control's may differ from its case's.
   tolerances: List<Tolerance> = [],
   unobserved_events: Unobserved = :refuse,
   repeat_events: Repeats = :skip,
+  unmatched_events: Unmatched = :keep,
 }
 
 // The first subject whose data can't be used, and why.

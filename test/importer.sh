@@ -25,6 +25,10 @@ fn main() {
   // So does one that was written before traits could change.
   _ = Subject { periods: [], events: [], labels: [], measures: [] }
   _ = MatchedSet { time: 0, case: 0, controls: [], candidates: 0, is_short: true }
+
+  // So does one that was written before unmatched events could be dropped.
+  _ = Design { controls_per_case: 1, tolerances: [], unobserved_events: :refuse, repeat_events: :skip }
+  _ = Sample { sets: [], chosen: [], chances: [], skipped_repeats: 0, subjects_without_chance: 0 }
 }
 END
 
