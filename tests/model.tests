@@ -2,7 +2,7 @@
 // it.
 
 import random { Rng }
-import riskset { Change, Design, MatchedSet, Period, Repeats, Subject, Tolerance }
+import riskset { Change, Design, MatchedSet, Period, Repeats, Subject, Tolerance, Unmatched }
 
 fn was_present(subject: Subject, time: Int) -> Bool {
   subject.periods.any(period => period.from <= time and time <= period.through)
@@ -48,11 +48,15 @@ fn with_first_events_only(subjects: [Subject]) -> List<Subject> {
   subjects.map(subject => Subject { ..subject, events: subject.events.sorted().first_items(1) })
 }
 
-fn events_with_sets(subjects: [Subject], design: Design) -> List<(Int, Size)> {
+fn events_due_a_set(subjects: [Subject], design: Design) -> List<(Int, Size)> {
   match design.repeat_events {
     :skip => observed_events(with_first_events_only(subjects))
     :include => observed_events(subjects)
   }
+}
+
+fn is_dropped(subjects: [Subject], design: Design, event: (Int, Size)) -> Bool {
+  design.unmatched_events is :drop and candidates(subjects, design, event.1, event.0).is_empty()
 }
 
 // Times and traits have few values, so that ties, gaps and overlaps are all common.
@@ -100,8 +104,13 @@ fn changing_study(edit rng: Rng, size: Size, repeat_events: Repeats) -> (List<Su
 
 fn expect_agreement(subjects: [Subject], design: Design, seed: Int) {
   sample = riskset.sample(subjects, design, seed)
-  expect sample.sets.map(set => (set.time, set.case)) == events_with_sets(subjects, design)
-  expect sample.sets.size + sample.skipped_repeats == observed_events(subjects).size
+  due = events_due_a_set(subjects, design)
+  expect sample.sets.map(set => (set.time, set.case))
+    == due.filter(event => not is_dropped(subjects, design, event))
+  expect sample.dropped_events.map(event => (event.time, event.subject))
+    == due.filter(event => is_dropped(subjects, design, event))
+  expect sample.sets.size + sample.skipped_repeats + sample.dropped_events.size
+    == observed_events(subjects).size
 
   var missed = List.filled(subjects.size, 1.0), in_a_set = Set<Size>()
   var had_a_chance = Set<Size>()
@@ -162,6 +171,29 @@ test "studies with changes that need deep trees agree with the model" {
   expect_agreement(subjects, design, 1)
 }
 
+test "studies that drop unmatched events agree with the model" (seed: u32, size: u8) {
+  var rng = random.new(seed)
+  (subjects, design) = changing_study(edit rng, Size(size) / 2, each(Repeats.all))
+  expect_agreement(subjects, Design { ..design, unmatched_events: :drop }, seed)
+}
+
+test "dropping unmatched events leaves just the sets with controls that the seed gives" (
+  seed: u32,
+  size: u8,
+) {
+  var rng = random.new(seed)
+  (subjects, design) = changing_study(edit rng, Size(size), each(Repeats.all))
+  kept = riskset.sample(subjects, design, seed)
+  dropped = riskset.sample(subjects, Design { ..design, unmatched_events: :drop }, seed)
+  expect dropped.sets == kept.sets.filter(set => not set.controls.is_empty())
+  expect dropped.skipped_repeats == kept.skipped_repeats
+  for position, chance in dropped.chances {
+    if not dropped.dropped_events.any(event => event.subject == position) {
+      expect chance == kept.chances[position]
+    }
+  }
+}
+
 // Nearly everyone is at risk and matches, so the pools are huge and the chances are tiny.
 test "studies with tens of thousands of candidates for a case agree with the model" {
   set_time_limit(120s)
@@ -186,7 +218,8 @@ test "a subject that's a candidate thousands of times agrees with the model" {
 
 test "skipping repeats is the same as listing only first events" (seed: u32, size: u8) {
   var rng = random.new(seed)
-  (subjects, design) = random_study(edit rng, Size(size), :skip)
+  var (subjects, design) = random_study(edit rng, Size(size), :skip)
+  design.unmatched_events = each(Unmatched.all)
   whole_log = riskset.sample(subjects, design, seed)
 
   // Where there are no repeats, the design's choice makes no difference.
@@ -196,6 +229,7 @@ test "skipping repeats is the same as listing only first events" (seed: u32, siz
   expect whole_log.chosen == firsts.chosen
   expect whole_log.chances == firsts.chances
   expect whole_log.subjects_without_chance == firsts.subjects_without_chance
+  expect whole_log.dropped_events == firsts.dropped_events
 }
 
 test "reordering the subjects doesn't change anyone's chance" (seed: u32, size: u8) {
@@ -286,6 +320,19 @@ test "over many seeds, each subject that changes is chosen as often as its chanc
   var rng = random.new(each(0..3))
   (subjects, design) = changing_study(edit rng, 60, each(Repeats.all))
   expect_true_chances(subjects, Design { ..design, controls_per_case: 1 })
+}
+
+// Subjects fail in pairs, so the last two on each site were candidates, but have none themselves.
+test "a subject whose event is dropped is chosen as often as its chance says" {
+  subjects = List.filled_by(24, position => Subject {
+    periods: [Period { from: 0, through: 9 }],
+    events: [position / 8],
+    labels: ["site {position % 4}"],
+  })
+
+  design = Design { controls_per_case: 1, unmatched_events: :drop }
+  expect riskset.sample(subjects, design, 1).dropped_events.size == 8
+  expect_true_chances(subjects, design)
 }
 
 // The pools overlap, and range from a few subjects to dozens, so short and full sets are mixed.
