@@ -2,7 +2,7 @@
 // each, and checks some of the sets and chances by brute force.
 
 import random
-import riskset { Change, Design, MatchedSet, Period, Repeats, Subject, Tolerance }
+import riskset { Change, Design, MatchedSet, Period, Repeats, Subject, Tolerance, Unmatched }
 
 // About one subject in twenty fails, and has this many events, which are listed latest first.
 fn population(
@@ -84,24 +84,42 @@ fn try_design(
   repeat_events: Repeats = :skip,
   subject_count: Size = 1_000_000,
   change_count: Size = 0,
+  unmatched_events: Unmatched = :keep,
 ) {
   var subjects = population(subject_count, label_values, tolerances.size, event_count)
   add_changes(edit subjects, change_count, label_values)
-  design = Design { controls_per_case: 5, tolerances, repeat_events }
+  design = Design { controls_per_case: 5, tolerances, repeat_events, unmatched_events }
   start = Clock.monotonic()
   sample = riskset.sample(subjects, design, 1)
   elapsed = Clock.monotonic() - start
   name = "{label_values} sites, tolerances {tolerances}, {change_count} changes each"
-  Console.print("{name}: {sample.sets.size} sets in {elapsed}")
+  Console.print(
+    "{name}: {sample.sets.size} sets, {sample.dropped_events.size} dropped, in {elapsed}"
+  )
 
   failed = subjects.count(subject => not subject.events.is_empty())
   skipped = if repeat_events is :skip { failed * (event_count - 1) } else { 0 }
-  if sample.skipped_repeats != skipped or sample.sets.size != failed * event_count - skipped {
-    panic("{failed} failed, but got {sample.sets.size} sets and {sample.skipped_repeats} repeats")
+  due = sample.sets.size + sample.dropped_events.size
+  if sample.skipped_repeats != skipped or due != failed * event_count - skipped {
+    panic("{failed} failed, but {due} were due a set and {sample.skipped_repeats} were repeats")
   }
 
   for at in 0..sample.sets.size by 5000 {
     if not is_right(sample.sets[at], subjects, design) { panic("set {at} is wrong") }
+  }
+
+  for at in 0..sample.dropped_events.size by 200 {
+    event = sample.dropped_events[at]
+    if unmatched_events is :keep
+        or subjects.any(
+          subject => is_candidate(subject, subjects[event.subject], event.time, design)
+        ) {
+      panic("{event} shouldn't have been dropped")
+    }
+  }
+
+  if unmatched_events is :drop and sample.sets.any(set => set.controls.is_empty()) {
+    panic("a set without controls wasn't dropped")
   }
 
   for position in 0..subject_count by subject_count / 50 {
@@ -120,7 +138,10 @@ fn try_design(
 
 fn main() {
   try_design(1, [])
-  try_design(100_000, [])
+  for unmatched_events in Unmatched.all {
+    try_design(100_000, [], unmatched_events: unmatched_events)
+  }
+
   try_design(20, [50])
   try_design(1, [100, 100])
   try_design(20, [100, 100, 100])

@@ -161,6 +161,20 @@ fn changing_fleet_is_quick() -> Bool {
   is_quick("a changing fleet", machines, design, 10_000, limit: 30s)
 }
 
+// Everyone fails, and every other subject is alone on its site, so the events to drop are spread
+// all through those that get sets.
+fn many_dropped_events_are_quick() -> Bool {
+  subjects = List.filled_by(500_000, position => Subject {
+    periods: [Period { from: 0, through: position }],
+    events: [position],
+    labels: [if position % 2 == 0 { "shared" } else { "site {position}" }],
+  })
+
+  // The last to fail on the shared site is unmatched too.
+  design = Design { controls_per_case: 1, unmatched_events: :drop }
+  is_quick("many dropped events", subjects, design, 249_999)
+}
+
 fn main() -> u8 {
   results = [
     long_history_is_quick(),
@@ -169,6 +183,7 @@ fn main() -> u8 {
     absent_subjects_are_quick(),
     many_changes_are_quick(),
     changing_fleet_is_quick(),
+    many_dropped_events_are_quick(),
   ]
   if results.has(false) { 1 } else { 0 }
 }
