@@ -138,6 +138,27 @@ pub fn sample(subjects: [Subject], design: Design, seed: Int) -> Sample fails In
   }
 
   study.validate(subjects, design)
+  var (sets, control_chances, skipped_repeats) = draw_sets(subjects, design, seed)
+
+  // This comes after the draws, so that it has no say in them, and before the chances, so that a
+  // dropped event doesn't make its subject a case.
+  dropped_events = if design.unmatched_events is :drop { drop_unmatched(edit sets) } else { [] }
+  chances = overall_chances(control_chances, sets)
+  proof only_those_with_a_chance_are_in_sets(chances, sets, subjects, design)
+  chosen = chosen_in(sets, chances)
+  proof those_without_a_chance_are_left_out(chances, sets, subjects, design)
+  subjects_without_chance = chances.count(chance => chance == 0.0)
+  Sample { sets, chosen, chances, skipped_repeats, subjects_without_chance, dropped_events }
+}
+
+// Returns a set for every event that's due one, even if it has no candidates, each subject's chance
+// of being a control, and the number of skipped repeats.
+fn draw_sets(
+  subjects: [Subject],
+  design: Design,
+  seed: Int,
+) -> (List<MatchedSet>, List<F64>, Size) {
+  proved require every subject in subjects { is_usable(subject, subjects[0], design) }
 
   profiles = profiles_of(subjects)
   index = Index.new(profiles, design.tolerances)
@@ -210,15 +231,7 @@ pub fn sample(subjects: [Subject], design: Design, seed: Int) -> Sample fails In
     sets.push(set)
   }
 
-  // This comes after the draws, so that it has no say in them, and before the chances, so that a
-  // dropped event doesn't make its subject a case.
-  dropped_events = if design.unmatched_events is :drop { drop_unmatched(edit sets) } else { [] }
-  chances = overall_chances(sweep.finish(), sets)
-  proof only_those_with_a_chance_are_in_sets(chances, sets, subjects, design)
-  chosen = chosen_in(sets, chances)
-  proof those_without_a_chance_are_left_out(chances, sets, subjects, design)
-  subjects_without_chance = chances.count(chance => chance == 0.0)
-  Sample { sets, chosen, chances, skipped_repeats, subjects_without_chance, dropped_events }
+  (sets, sweep.finish(), skipped_repeats)
 }
 
 // Removes the sets that had no candidates, and returns their events.
