@@ -88,23 +88,40 @@ pub fn sample(subjects: [Subject], design: Design, seed: Int) -> Sample fails In
     is_first_problem(subject, reason, subjects, design)
   }
 
-  // Every event that's due a set has one, and there are no others. Each set has the right number of
-  // controls, they all qualify, and it reports its case's traits.
+  // Every event that's due a set either has one or is dropped, and there are no others. Each set
+  // has the right number of controls, they all qualify, and it reports its case's traits.
   claim if succeeds {
-    has_the_sets_due(result.sets, subjects, design)
+    has_the_events_due(result.sets, result.dropped_events, subjects, design)
       and every set in result.sets { follows_the_rules(set, subjects, design) }
   }
 
+  // The sets are those that were drawn, less any that are dropped.
+  claim if succeeds {
+    result.sets
+      == if design.unmatched_events is :drop {
+        draw_sets(subjects, design, seed).0.filter(set => set.candidates > 0)
+      } else {
+        draw_sets(subjects, design, seed).0
+      }
+  }
+
   claim if succeeds { are_in_order(result.sets) }
+  claim if succeeds { are_dropped_in_order(result.dropped_events) }
+
+  // Nothing is dropped unless the design says so, and then no set is left without a control.
+  claim if succeeds and design.unmatched_events is :keep { result.dropped_events.is_empty() }
+  claim if succeeds and design.unmatched_events is :drop {
+    every set in result.sets { not set.controls.is_empty() }
+  }
+
+  // No event is lost to the study that anyone could have been a control for.
+  claim if succeeds {
+    every event in result.dropped_events { is_unmatched(event, subjects, design) }
+  }
 
   // By default, a subject that keeps failing counts once: it's never a case twice, or after an
   // earlier event has barred it from being a control.
-  claim if succeeds and design.repeat_events is :skip {
-    every i, set in result.sets {
-      is_event_free(subjects[set.case], set.time - 1)
-        and every j in 0..i { result.sets[j].case != set.case }
-    }
-  }
+  claim if succeeds and design.repeat_events is :skip { are_first_events(result.sets, subjects) }
 
   // No observed event vanishes.
   claim if succeeds {
@@ -142,7 +159,15 @@ pub fn sample(subjects: [Subject], design: Design, seed: Int) -> Sample fails In
 
   // This comes after the draws, so that it has no say in them, and before the chances, so that a
   // dropped event doesn't make its subject a case.
+  spec drawn = sets
+  proof only_first_events_have_sets(drawn, subjects, design)
   dropped_events = if design.unmatched_events is :drop { drop_unmatched(edit sets) } else { [] }
+  prove every subject, chance in control_chances {
+    follows_the_formula(chance, subject, sets, subjects, design)
+  } by {
+    formula_ignores_unmatched(chance, subject, drawn, subjects, design)
+  }
+
   chances = overall_chances(control_chances, sets)
   proof only_those_with_a_chance_are_in_sets(chances, sets, subjects, design)
   chosen = chosen_in(sets, chances)
@@ -159,6 +184,17 @@ fn draw_sets(
   seed: Int,
 ) -> (List<MatchedSet>, List<F64>, Size) {
   proved require every subject in subjects { is_usable(subject, subjects[0], design) }
+  spec drawn = result.0
+  spec chances = result.1
+  spec skipped = result.2
+  claim has_the_events_due(drawn, [], subjects, design)
+  claim every set in drawn { follows_the_rules(set, subjects, design) }
+  claim are_in_order(drawn)
+  claim drawn.size + skipped == count_observed_events(subjects)
+  claim if design.repeat_events is :include { skipped == 0 }
+  claim chances.size == subjects.size and every subject, chance in chances {
+    follows_the_formula(chance, subject, drawn, subjects, design)
+  }
 
   profiles = profiles_of(subjects)
   index = Index.new(profiles, design.tolerances)
@@ -234,8 +270,45 @@ fn draw_sets(
   (sets, sweep.finish(), skipped_repeats)
 }
 
+// Dropping leaves exactly the sets with controls that the same seed gives otherwise.
+pub proof fn dropping_alters_no_draw(subjects: [Subject], design: Design, seed: Int) {
+  spec dropping = Design { ..design, unmatched_events: :drop }
+  spec keeping = Design { ..design, unmatched_events: :keep }
+  claim if sample(subjects, keeping, seed) returns kept {
+    if sample(subjects, dropping, seed) returns rest {
+      rest.sets == kept.sets.filter(set => not set.controls.is_empty())
+    }
+  }
+
+  if sample(subjects, keeping, seed) returns kept {
+    filter_same(kept.sets, set => set.candidates > 0, set => not set.controls.is_empty())
+  }
+}
+
 // Removes the sets that had no candidates, and returns their events.
 fn drop_unmatched(edit sets: List<MatchedSet>) -> List<DroppedEvent> {
+  claim sets == (old sets).filter(set => set.candidates > 0)
+  claim result == events_of((old sets).filter(set => set.candidates == 0))
+  claim sets.size + result.size == old sets.size
+  claim every subject: Int {
+    every time: Int {
+      count_sets(sets, subject, time) + count_dropped(result, subject, time)
+        == count_sets(old sets, subject, time)
+    }
+  }
+
+  prove every subject: Int {
+    every time: Int {
+      count_sets(sets.filter(set => set.candidates > 0), subject, time)
+          + count_dropped(events_of(sets.filter(set => set.candidates == 0)), subject, time)
+        == count_sets(sets, subject, time)
+    }
+  } by {
+    each_set_stays_or_is_dropped(sets, subject, time)
+  }
+
+  proof each_set_stays_or_is_dropped(sets, 0, 0)
+
   unmatched = sets.filter(set => set.candidates == 0)
   sets.retain(set => set.candidates > 0)
   unmatched.map(set => DroppedEvent { time: set.time, subject: set.case })
@@ -379,10 +452,16 @@ spec fn has_every_candidate(
   }
 }
 
-spec fn has_the_sets_due(sets: [MatchedSet], subjects: [Subject], design: Design) -> Bool {
+spec fn has_the_events_due(
+  sets: [MatchedSet],
+  dropped: [DroppedEvent],
+  subjects: [Subject],
+  design: Design,
+) -> Bool {
   every position, subject in subjects {
     every time: Int {
-      count_sets(sets, position, time) == sets_due_at(subject, time, design.repeat_events)
+      count_sets(sets, position, time) + count_dropped(dropped, position, time)
+        == sets_due_at(subject, time, design.repeat_events)
     }
   }
 }
@@ -393,6 +472,36 @@ spec fn are_in_order(sets: [MatchedSet]) -> Bool {
       sets[j].time < sets[i].time or (sets[j].time == sets[i].time and sets[j].case <= sets[i].case)
     }
   }
+}
+
+spec fn are_dropped_in_order(dropped: [DroppedEvent]) -> Bool {
+  every i in 0..dropped.size {
+    every j in 0..i {
+      dropped[j].time < dropped[i].time
+        or (dropped[j].time == dropped[i].time and dropped[j].subject <= dropped[i].subject)
+    }
+  }
+}
+
+spec fn are_first_events(sets: [MatchedSet], subjects: [Subject]) -> Bool {
+  every i, set in sets {
+    set.case < subjects.size
+      and is_event_free(subjects[set.case], set.time - 1)
+      and every j in 0..i { sets[j].case != set.case }
+  }
+}
+
+spec fn is_unmatched(event: DroppedEvent, subjects: [Subject], design: Design) -> Bool {
+  case = Case { time: event.time, subject: event.subject }
+  event.subject < subjects.size and count_candidates(subjects, design, case) == 0
+}
+
+spec fn events_of(sets: [MatchedSet]) -> [DroppedEvent] {
+  sets.map(set => DroppedEvent { time: set.time, subject: set.case })
+}
+
+spec fn count_dropped(dropped: [DroppedEvent], subject: Int, time: Int) -> Int {
+  dropped.count(event => event.subject == subject and event.time == time)
 }
 
 spec fn count_sets(sets: [MatchedSet], case: Int, time: Int) -> Int {

@@ -234,6 +234,83 @@ proof fn error_grows_by_a_draw(
   scaling_keeps_error(1.0 - before, missed, 1.0 - share, F64(draws) * 1e-13)
 }
 
+proof fn only_first_events_have_sets(sets: [MatchedSet], subjects: [Subject], design: Design) {
+  require has_the_events_due(sets, [], subjects, design),
+    every set in sets { set.case < subjects.size }
+  claim if design.repeat_events is :skip { are_first_events(sets, subjects) }
+
+  if design.repeat_events is :skip {
+    prove every set in sets {
+      count_sets(sets, set.case, set.time) == 1
+        and rules.is_first_event(subjects[set.case], set.time)
+    }
+  }
+}
+
+proof fn each_set_stays_or_is_dropped(sets: [MatchedSet], subject: Int, time: Int) {
+  spec matched = sets.filter(set => set.candidates > 0)
+  spec dropped = events_of(sets.filter(set => set.candidates == 0))
+  claim matched.size + dropped.size == sets.size
+  claim count_sets(matched, subject, time) + count_dropped(dropped, subject, time)
+    == count_sets(sets, subject, time)
+
+  decreases sets.size
+
+  if sets.size > 0 {
+    each_set_stays_or_is_dropped(sets[..sets.size - 1], subject, time)
+  }
+}
+
+// A set without candidates adds nothing to anyone's chance of being a control.
+proof fn formula_ignores_unmatched(
+  chance: F64,
+  subject: Int,
+  sets: [MatchedSet],
+  subjects: [Subject],
+  design: Design,
+) {
+  require follows_the_formula(chance, subject, sets, subjects, design)
+  require every set in sets { follows_the_rules(set, subjects, design) }
+  claim follows_the_formula(
+    chance,
+    subject,
+    sets.filter(set => set.candidates > 0),
+    subjects,
+    design,
+  )
+
+  prove every set in sets {
+    if was_a_candidate(subject, set, subjects, design) { set.candidates > 0 }
+  }
+
+  product_ignores_unmatched(subject, sets, subjects, design)
+}
+
+proof fn product_ignores_unmatched(
+  subject: Int,
+  sets: [MatchedSet],
+  subjects: [Subject],
+  design: Design,
+) {
+  require every set in sets {
+    if was_a_candidate(subject, set, subjects, design) { set.candidates > 0 }
+  }
+
+  spec matched = sets.filter(set => set.candidates > 0)
+  claim identical(
+    chance_of_being_missed(subject, matched, subjects, design),
+    chance_of_being_missed(subject, sets, subjects, design),
+  )
+  claim matched.count(set => was_a_candidate(subject, set, subjects, design))
+    == sets.count(set => was_a_candidate(subject, set, subjects, design))
+
+  decreases sets.size
+
+  if sets.size > 0 {
+    product_ignores_unmatched(subject, sets[..sets.size - 1], subjects, design)
+  }
+}
+
 proof fn only_those_with_a_chance_are_in_sets(
   chances: [F64],
   sets: [MatchedSet],
