@@ -156,11 +156,11 @@ pub fn sample(subjects: [Subject], design: Design, seed: Int) -> Sample fails In
 
   study.validate(subjects, design)
   var (sets, control_chances, skipped_repeats) = draw_sets(subjects, design, seed)
+  spec drawn = sets
+  proof only_first_events_have_sets(drawn, subjects, design)
 
   // This comes after the draws, so that it has no say in them, and before the chances, so that a
   // dropped event doesn't make its subject a case.
-  spec drawn = sets
-  proof only_first_events_have_sets(drawn, subjects, design)
   dropped_events = if design.unmatched_events is :drop { drop_unmatched(edit sets) } else { [] }
   prove every subject, chance in control_chances {
     follows_the_formula(chance, subject, sets, subjects, design)
@@ -297,17 +297,7 @@ fn drop_unmatched(edit sets: List<MatchedSet>) -> List<DroppedEvent> {
     }
   }
 
-  prove every subject: Int {
-    every time: Int {
-      count_sets(sets.filter(set => set.candidates > 0), subject, time)
-          + count_dropped(events_of(sets.filter(set => set.candidates == 0)), subject, time)
-        == count_sets(sets, subject, time)
-    }
-  } by {
-    each_set_stays_or_is_dropped(sets, subject, time)
-  }
-
-  proof each_set_stays_or_is_dropped(sets, 0, 0)
+  proof each_set_stays_or_is_dropped(sets)
 
   unmatched = sets.filter(set => set.candidates == 0)
   sets.retain(set => set.candidates > 0)

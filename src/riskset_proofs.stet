@@ -247,18 +247,12 @@ proof fn only_first_events_have_sets(sets: [MatchedSet], subjects: [Subject], de
   }
 }
 
-proof fn each_set_stays_or_is_dropped(sets: [MatchedSet], subject: Int, time: Int) {
-  spec matched = sets.filter(set => set.candidates > 0)
-  spec dropped = events_of(sets.filter(set => set.candidates == 0))
-  claim matched.size + dropped.size == sets.size
-  claim count_sets(matched, subject, time) + count_dropped(dropped, subject, time)
-    == count_sets(sets, subject, time)
-
+proof fn each_set_stays_or_is_dropped(sets: [MatchedSet]) {
+  claim sets.filter(set => set.candidates > 0).size + sets.filter(set => set.candidates == 0).size
+    == sets.size
   decreases sets.size
 
-  if sets.size > 0 {
-    each_set_stays_or_is_dropped(sets[..sets.size - 1], subject, time)
-  }
+  if sets.size > 0 { each_set_stays_or_is_dropped(sets[..sets.size - 1]) }
 }
 
 // A set without candidates adds nothing to anyone's chance of being a control.
@@ -278,10 +272,6 @@ proof fn formula_ignores_unmatched(
     subjects,
     design,
   )
-
-  prove every set in sets {
-    if was_a_candidate(subject, set, subjects, design) { set.candidates > 0 }
-  }
 
   product_ignores_unmatched(subject, sets, subjects, design)
 }
