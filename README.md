@@ -56,6 +56,7 @@ Subjects are referred to by their positions in your list. Times and measures are
 | `Design.tolerances` | For each measure, the greatest difference allowed, which can be 0. |
 | `Design.unobserved_events` | What to do about an event outside all of its subject's periods. The default is `:refuse`. With `:censor` it gets no set, but still ends the subject's time at risk. This applies to repeats too. |
 | `Design.repeat_events` | What to do about repeats. The default is `:skip`: only first events get sets, just as if you had listed only those. With `:include` every observed event gets a set, which **can overstate a risk** (see below). |
+| `Design.unmatched_events` | What to do about an event that's due a set but has no candidates. The default is `:keep`: it gets a set with no controls, and its history is listed. With `:drop` it gets no set, and **weighted totals understate the number of failures** (see below). |
 
 A subject is at risk while it's under observation and *before* its first event. So one that fails later can be a control, and two that fail at the same time can't be each other's. To treat a repaired machine as new, enter each of its runs as a separate subject.
 
@@ -67,16 +68,23 @@ Including repeats can make a risk look larger than it is, and so can ties. In si
 - **3.3 with `repeat_events: :include`,** at 1.5 events a subject. Those that have failed go on being cases, but are never controls.
 - **2.25 with many ties,** where over a tenth of the subjects left each month. Use the finest times that you have.
 
+A set with no controls tells you nothing about a ratio, so you can save digging into its case with `unmatched_events: :drop`. You get the same sets as before from a seed, less those with no controls, and `dropped_events` lists the events for you to report. A short set that has a control stays. A dropped first event still ends its subject's time at risk, and a repeat doesn't take its place.
+
+A dropped event doesn't make its subject a case, so that subject is left off `chosen`, and its chance is 0. The exception is one that another set involves. If it was a candidate for earlier sets, it has the chance that those give it, and is listed if it was drawn. If another of its events has a set, its chance is 1.
+
+**With `:drop`, weighted totals understate the number of failures,** since no weight stands for a failed subject whose chance is 0. Those are the ones that nobody resembles, so the rest may not be typical either. Count failures from your own data, or keep unmatched events if you need such totals.
+
 `sample` fails with `InvalidSubject { subject, reason }` for a period that ends before it starts, a wrong number of labels or measures, or a refused event. It also fails for a change with a wrong number of labels or measures, even if no set would use it, and for two changes of one subject at the same time that give different traits. Those reasons give the change's time. Building a `Design` with no controls or a negative tolerance panics in your own code, so check numbers from outside first.
 
 ## What you get
 | Field | Meaning |
 |-|-|
-| `sets` | For each event that gets a set, in order of time: its `time`, `case` and `controls`, how many `candidates` there were, `is_short`, and the `labels` and `measures` that the case had then. A short set has all of its candidates, which may be none. |
+| `sets` | For each event that gets a set, in order of time: its `time`, `case` and `controls`, how many `candidates` there were, `is_short`, and the `labels` and `measures` that the case had then. A short set has all of its candidates, which may be none unless you drop unmatched events. |
 | `chosen` | Each `subject` whose history you need, once, with a `weight` of 1 over its chance. |
 | `chances` | Every subject's overall chance of being chosen. |
 | `skipped_repeats` | How many observed events got no set because they were repeats. It's 0 if the design includes them. |
 | `subjects_without_chance` | How many subjects have a chance of 0, because they were neither a case nor a candidate for any set. |
+| `dropped_events` | The `time` and `subject` of each unmatched event that was dropped, in the order that sets have. It's empty if the design keeps them. Skipped repeats and censored events were never due a set, so they aren't here. |
 
 If you take one of these records apart with a pattern, end it with `..`, and if you `match` on a `reason`, give it an `else`. Then it still builds when a field or a reason is added.
 
@@ -94,7 +102,7 @@ With a million subjects and 50,000 cases, a call takes about this long. Here a t
 With 200,000 subjects that have ten changes each and 10,000 cases, matched on a label and a measure, a call takes 2 to 3 seconds. On three loose measures it takes about 20. One subject with 100,000 changes takes well under a second.
 
 ## What's proved
-For every input, `sample` finishes without a panic, unless it runs out of memory. It refuses all input that has one of the problems listed above, and no other. A refusal names the first such subject, and a problem that it really has. For all other input, whether repeats are skipped or included:
+For every input, `sample` finishes without a panic, unless it runs out of memory. It refuses all input that has one of the problems listed above, and no other. A refusal names the first such subject, and a problem that it really has. For all other input, whether repeats are skipped or included, and unmatched events kept or dropped:
 
 **The sets**
 - Every control was under observation and event-free at its case's time, and meets the matching rules by the traits that both had then. Nobody is in a set twice, or is their own control.
@@ -102,12 +110,13 @@ For every input, `sample` finishes without a panic, unless it runs out of memory
 - A set reports the labels and measures that its case had at its time.
 - Adding a change doesn't alter a subject's traits at any earlier time, and adding one that only restates its traits doesn't alter them at all. So neither has any say in who qualifies then.
 - A set has as many controls as you asked for, unless there are too few candidates. Then, and only then, it's marked short, and it has all of them.
-- By default, each observed first event has exactly one set, so nobody is a case twice. With `:include`, every observed event has exactly one. There are no other sets, and they're in order of time, and then of case.
-- The sets and `skipped_repeats` add up to the number of observed events. With `:include`, none are skipped.
+- By default, each observed first event is due a set, and nobody is a case twice. With `:include`, every observed event is due one. Each of those has exactly one set, or else is listed once in `dropped_events`. There are no other sets or dropped events, and both are in order of time, and then of subject.
+- With `:keep`, nothing is dropped. With `:drop`, no dropped event had a candidate, every set has a control, and the sets are exactly those with controls that the same seed gives with `:keep`.
+- The sets, `skipped_repeats` and `dropped_events` add up to the number of observed events. With `:include`, none are skipped.
 - `chosen` lists each subject that's in a set once, and nobody else.
 
 **The chances and weights**
-- Every subject has one chance, from 0 to 1. A case's is exactly 1.
+- Every subject has one chance, from 0 to 1. That of a set's case is exactly 1. A dropped event doesn't make its subject one.
 - Anyone else's is 0 if it was never a candidate, and above 0 if it ever was.
 - That chance is what the formula above gives. It can differ from the formula, worked out in floats, by at most 1e-13 for each set for which the subject was a candidate.
 - Nobody whose chance is 0 is chosen. Each weight is 1 over its subject's chance, and is finite and at least 1.
@@ -121,15 +130,16 @@ For every input, `sample` finishes without a panic, unless it runs out of memory
 - Every recursion has a proved limit on its depth, but your program has to leave the call that much stack.
 
 ## What's only tested
-- That the draws are fair and independent. Tests count how often each choice of controls comes up for two cases, how often each part of a pool of 80,000 is drawn from, and how often each subject is chosen over many seeds, with 1, 2, 3, 5 and 9 controls per case. For subjects that change, they count that with 1.
+- That the draws are fair and independent. Tests count how often each choice of controls comes up for two cases, how often each part of a pool of 80,000 is drawn from, and how often each subject is chosen over many seeds, with 1, 2, 3, 5 and 9 controls per case. For subjects that change, and those whose events are dropped, they count that with 1.
 - That a candidate of a short set has a chance of exactly 1, and not just within rounding of it.
 - That skipping repeats gives exactly the sets, chosen subjects and chances that listing only first events would, down to the controls that a seed draws.
 - That the default gives a sound ratio from a whole failure log, which one simulation of 20,000 machines checks.
 - That listing changes of plan gives a sound ratio, which one simulation of 30,000 subscribers checks.
 - That a change which only restates leaves the chances the same to within 1e-12, comparing two samples.
+- That dropping leaves every other subject's chance exactly as it was, and not just within rounding of it.
 - That reordering the subjects doesn't change their chances, and that reordering a subject's changes doesn't change the sample.
 - That a seed gives the same sample after a change to this package, which only the demo's output checks.
 - The wording of each refusal.
 - That a program which has `must not panic` can call the package (test/importer.sh).
 
-The sets and chances are also compared with a slow model, on up to 80,000 subjects, and test/large.stet checks some of them by brute force on a million, and on 200,000 with ten changes each. test/speed.stet checks that long histories, many changes and subjects that aren't at risk don't make a call slow. Nothing checks the exact times above.
+The sets and chances are also compared with a slow model, on up to 80,000 subjects, and test/large.stet checks some of them by brute force on a million, and on 200,000 with ten changes each. test/speed.stet checks that long histories, many changes, many dropped events and subjects that aren't at risk don't make a call slow. Nothing checks the exact times above.
