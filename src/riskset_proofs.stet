@@ -263,7 +263,8 @@ proof fn formula_ignores_unmatched(
   subjects: [Subject],
   design: Design,
 ) {
-  require follows_the_formula(chance, subject, sets, subjects, design)
+  require sets.size <= Size.max_items(),
+    follows_the_formula(chance, subject, sets, subjects, design)
   require every set in sets { follows_the_rules(set, subjects, design) }
   claim follows_the_formula(
     chance,
