@@ -108,16 +108,17 @@ For every input, `sample` finishes without a panic, unless it runs out of memory
 - Every control was under observation and event-free at its case's time, and meets the matching rules by the traits that both had then. Nobody is in a set twice, or is their own control.
 - `candidates` is exactly the number of subjects that qualify, including those that fail later. Each counts once, however often it changes.
 - A set reports the labels and measures that its case had at its time.
-- Adding a change doesn't alter a subject's traits at any earlier time, and adding one that only restates its traits doesn't alter them at all. So neither has any say in who qualifies then.
+- A change has no say in who qualifies for an earlier set. One that only restates a subject's traits has no say in who qualifies for any.
 - A set has as many controls as you asked for, unless there are too few candidates. Then, and only then, it's marked short, and it has all of them.
-- By default, each observed first event is due a set, and nobody is a case twice. With `:include`, every observed event is due one. Each of those has exactly one set, or else is listed once in `dropped_events`. There are no other sets or dropped events, and both are in order of time, and then of subject.
+- By default, each observed first event is due a set, and nobody is a case twice. With `:include`, every observed event is due one.
+- An event that's due a set has exactly one, or else is listed once in `dropped_events`. There are no other sets or dropped events. Both lists are in order of time, and then of subject.
 - With `:keep`, nothing is dropped. With `:drop`, no dropped event had a candidate, every set has a control, and the sets are exactly those with controls that the same seed gives with `:keep`.
 - The sets, `skipped_repeats` and `dropped_events` add up to the number of observed events. With `:include`, none are skipped.
 - `chosen` lists each subject that's in a set once, and nobody else.
 
 **The chances and weights**
-- Every subject has one chance, from 0 to 1. That of a set's case is exactly 1. A dropped event doesn't make its subject one.
-- Anyone else's is 0 if it was never a candidate, and above 0 if it ever was.
+- Every subject has one chance, from 0 to 1. That of a set's case is exactly 1.
+- Anyone else's is 0 if it was never a candidate, and above 0 if it ever was. That goes for a subject whose events were dropped, too.
 - That chance is what the formula above gives. It can differ from the formula, worked out in floats, by at most 1e-13 for each set for which the subject was a candidate.
 - Nobody whose chance is 0 is chosen. Each weight is 1 over its subject's chance, and is finite and at least 1.
 - `subjects_without_chance` is exactly the number whose chance is 0, and the number that are neither a case nor a candidate of any set.
@@ -126,7 +127,8 @@ For every input, `sample` finishes without a panic, unless it runs out of memory
 
 ### Where the proofs stop
 - The formula is a subject's real chance only if the draws are fair and independent, and that's only tested.
-- The proofs rely on the claims of Stet's own libraries. One of those is assumed, not proved: that a sort only asks for the keys of its own items.
+- The proofs say who qualifies, but not which of them a seed draws. **Adding a change, even one that's later than every set, can redraw many controls.** So save the sample before you start digging.
+- The proofs rely on the claims of Stet's own libraries. Some of those are assumed, not proved, and `stet prove` says how many.
 - Every recursion has a proved limit on its depth, but your program has to leave the call that much stack.
 
 ## What's only tested
