@@ -52,3 +52,59 @@ All of it was through a separate program that adds the package with `stet add`.
 
 ### What README.md calls proved
 Each rule there has a claim that says as much. README.md said that just one claim of Stet's libraries is assumed, but `stet prove` reports 141, so that's corrected.
+
+## 2027-01-09, at a830f57
+This review looked where the one above didn't. One bug was found, which is in speed, and may be a wider form of the one above. No wrong set, chance, weight or count was found.
+
+### Bug: matching within a tolerance on several measures that are mostly 0 takes minutes
+**Input.** A million subjects and 50,000 cases, matched to within 1 on six counts, such as past repairs of six kinds. Each count is 0 for nine subjects in ten. Unlike the yes/no traits above, these can't be given as labels, since the tolerance isn't 0.
+
+```stet
+var rng = random.new(1)
+subjects = List.filled_by(1_000_000, position => {
+  measures = List.filled_by(6, _ => {
+    var count = 0
+    while rng.below(10) == 0 { count += 1 }
+    count
+  })
+
+  Subject {
+    periods: [Period { from: 0, through: 1000 }],
+    events: if position % 20 == 0 { [rng.below(1000)] } else { [] },
+    measures,
+  }
+})
+
+design = Design { controls_per_case: 5, tolerances: [1, 1, 1, 1, 1, 1] }
+sample = riskset.sample(subjects, design, seed: 1)
+```
+
+**The right answer** takes a few seconds. The package itself takes 2 s on the very same subjects if the caller first sorts them, by `subjects.sort_with((a, b) => a.measures < b.measures)`. There are only 712 different lists of measures, and a plain model that counts the candidates from those takes 4 s. All three give 43,695,161,359 candidates in total. NOTES.md accepts the times that README.md gives for loose matching, but those stop at five measures and 65 s, and nothing says that the order of the subjects matters to the time.
+
+**What it did.** It took 78 to 147 s over three runs, in a build by `stet build`. The machine's timing is noisy, and most runs were beside two others. In this table, an amount is 0 for 19 subjects in 20, and otherwise from 1 to 1,000, with a tolerance of 100.
+
+| Subjects | Cases | Measures | In no order | Sorted first |
+|-|-|-|-|-|
+| 1,000,000 | 50,000 | 4 counts | 6 s | not run |
+| 1,000,000 | 50,000 | 5 counts | 22 s | not run |
+| 1,000,000 | 50,000 | 6 counts | 78 to 147 s | 2.3 s |
+| 1,000,000 | 50,000 | 8 counts | **477 s** | 5.5 s |
+| 200,000 | 10,000 | 8 counts | 11 s | 0.6 s |
+| 1,000,000 | 50,000 | 6 amounts | 60 s | 2.1 s |
+| 1,000,000 | 50,000 | 8 amounts | **365 s** | 4.8 s |
+
+The six yes/no measures of the review above are still slow, at 72 s, and take 0.8 s if they're sorted first. So try a fix on both reviews' inputs.
+
+### For the owner to decide
+README.md names the first gap, and gives no time for the second, so they aren't counted as bugs.
+1. **With tight matching, a weighted rate of failure is far too high, with `:keep` or `:drop`.** README.md warns that weighted totals leave out the subjects with no chance, and that `:drop` understates the number of failures. A reader could expect a rate that's too low, but those left out are mostly subjects that never failed. In 300 simulated fleets of 6,000 pumps, where about half of the events were unmatched, 11% of the pumps failed. The weights made that 50% with `:keep`, and over a third with `:drop`. Pumps with cheap seals failed 2.7 times as often as the rest, before allowing for load, and the weights made that 1.9 and 1.7. The sets' own ratio was sound (see below).
+2. **Ten measures take over two minutes even without many ties.** With a million subjects, 50,000 cases, and ten normally distributed measures that are each matched to within a standard deviation, a call took 134 s.
+
+### What was tried
+All of it was through separate programs that add the package with `stet add`.
+- 300 random studies of up to 3,000 subjects gave the same samples, to the last bit of each chance, from `stet build`, from `stet run`, from eight tasks at once, and from JavaScript and Wasm builds. They had changes, censoring, both choices for repeats and for unmatched events, and times and measures at the limits of an Int.
+- With the default for unmatched events, those studies gave the same samples as the package did before it could drop them (ada9e11), as the ticket asks.
+- The simulated fleets above had late entry, gaps, censoring, and a load that went with both cheap seals and failure. A cheap seal doubled the rate at any load, and the sets put that at 1.98, alike with `:keep` and `:drop`. On average, the weights added up to the number of subjects with a chance, to within 0.1%.
+- A caller can save a small study's design, subjects and sample as JSON, and they read back equal. Reading a design with no controls fails with a message, and doesn't panic.
+- With a million subjects, two measures that rise with the subjects' positions, rise and fall, or repeat took under a second. Three counts, amounts or ratings from 1 to 5 took under 2 s. 10,000 subjects with 1,000 changes each took 7 s with one measure and 17 s with three, in at most 2.5 GB.
+- `stet release` passes on a clean copy, without the scripts.
