@@ -1,0 +1,52 @@
+// Checks that a study with at most one measure still gives the sample that it always has, so that
+// users can repeat it. If this fails, mend the package and not the numbers here.
+
+import random
+import riskset { Change, Design, Period, Sample, Subject }
+
+// Half of the measures are 0, and some sites are too small to fill a leaf of the index.
+fn fleet(label_count: Size, measure_count: Size) -> List<Subject> {
+  var rng = random.new(1)
+  traits = List.filled_by(4000, _ => Change {
+    time: rng.below(100),
+    labels: List.filled_by(label_count, _ => "{rng.below(1 + rng.below(60))}"),
+    measures: List.filled_by(measure_count, _ => rng.below(2) * rng.below(50)),
+  })
+
+  List.filled_by(3000, position => Subject {
+    periods: [Period { from: rng.below(30), through: 100 }],
+    events: if position % 10 == 0 { [30 + rng.below(70)] } else { [] },
+    labels: traits[position].labels,
+    measures: traits[position].measures,
+    changes: if position < 1000 { [traits[3000 + position]] } else { [] },
+  })
+}
+
+// This depends on every control, and on every bit of every chance.
+fn fingerprint(sample: Sample) -> u64 {
+  controls = sample.sets.flat_map(set => set.controls.map(control => u64(control)))
+  var hash: u64 = 0
+  for number in controls + sample.chances.map(chance => chance.bits()) {
+    hash = (hash ^ (hash >> 32) ^ number) *% 1_099_511_628_211
+  }
+
+  hash
+}
+
+// Without a tolerance, there's no measure.
+fn fingerprint_of_study(label_count: Size, tolerance: riskset.Tolerance?) -> u64 {
+  tolerances: List<riskset.Tolerance> = if tolerance is some(one) { [one] } else { [] }
+  design = Design { controls_per_case: 3, tolerances }
+  fingerprint(riskset.sample(fleet(label_count, tolerances.size), design, 7))
+}
+
+test fingerprint_of_study {
+  0, none => 939579406386545019
+  1, none => 18203505439244185001
+  2, none => 11790389801048531440
+  0, 0    => 1928415065036195078
+  0, 5    => 16641040900384820016
+  1, 0    => 15232878243018952030
+  1, 5    => 10310253735804275570
+  2, 20   => 987930968825449295
+}
