@@ -1,28 +1,8 @@
-// Checks that studies which should take a second or two don't take minutes. The limit is on CPU
-// time, so the scripts that run beside this one don't count against it.
+// Checks that studies which should take a second or two don't take minutes.
 
 import random
 import riskset { Change, Design, Period, Subject }
-import tasks
-
-fn is_quick(
-  name: Str,
-  subjects: [Subject],
-  design: Design,
-  set_count: Size,
-  limit: Duration = 10s,
-) -> Bool {
-  start = Clock.monotonic()
-  sets = tasks.isolated(limits: tasks.Limits { cpu: :total(limit) }, () => {
-    riskset.sample(subjects, design, 1).sets.size
-  }) catch tasks.StopReport(_) {
-    Log.line("{name}: stopped after {limit}")
-    return false
-  }
-
-  Console.print("{name}: {sets} sets in {Clock.monotonic() - start}")
-  sets == set_count
-}
+import ./timing { is_quick }
 
 // A machine is watched during each of its runs, and one run in five ends in a fault.
 fn long_history_is_quick() -> Bool {
