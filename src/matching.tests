@@ -1,4 +1,4 @@
-import random
+import random { Rng }
 import ./profile { profiles_of }
 import ./study { Subject }
 
@@ -97,4 +97,72 @@ test "matches on labels alone, or on one measure, are a single run" {
   for slot in 0..500 {
     expect by_label.matches(slot, at_risk).size == 1 and by_measure.matches(slot, at_risk).size == 1
   }
+}
+
+// Each measure has a usual value, which may be its lowest or in the middle, and a few of the
+// subjects differ from it. They're in no order.
+fn tied_subjects(edit rng: Rng, measure_count: Size) -> List<Subject> {
+  one_in = (1 + rng.below(3)) * measure_count
+  (lowest, highest) = (-rng.below(2) * rng.below(4), 1 + rng.below(3))
+  List.filled_by(4000, _ => {
+    subject_with([], List.filled_by(measure_count, _ => {
+      if rng.below(one_in) == 0 { rng.between(lowest, highest) } else { 0 }
+    }))
+  })
+}
+
+fn Node.nodes_searched(self, center: [Int], tolerances: [Tolerance]) -> Int {
+  if overlap(@extents, center, tolerances) is not :partial { return 1 }
+  halves = @halves else return 1
+  1
+    + halves.left.nodes_searched(center, tolerances)
+    + halves.right.nodes_searched(center, tolerances)
+}
+
+// Returns how many nodes it takes to match all of the cases. Unlike a time, that's the same on any
+// machine, and shows a slow search in a small study.
+fn work_to_match(cases: [Subject], subjects: [Subject], tolerances: [Tolerance]) -> Int {
+  index = index_of(subjects, tolerances)
+  cases.sum(case => {
+    position = subjects.find(case) else panic("every case is a subject")
+    slot = index.order.find(position) else panic("every subject has a slot")
+    index.root.nodes_searched(index.columns.map(column => column[slot]), index.tolerances)
+  })
+}
+
+fn expect_no_need_to_sort(seed: Int, measure_count: Size) {
+  var rng = random.new(seed)
+  subjects = tied_subjects(edit rng, measure_count)
+  tolerances = List.filled(measure_count, Tolerance(rng.below(2)))
+  cases = subjects[..50]
+  sorted = subjects.sorted_by(subject => subject.measures)
+  expect work_to_match(cases, subjects, tolerances) <= 2 * work_to_match(cases, sorted, tolerances)
+}
+
+test "however many subjects share their measures, sorting them first saves little work" (
+  seed: u32,
+) {
+  expect_no_need_to_sort(seed, 2 + seed % 12)
+}
+
+test "sorting first saves little work even with scores of measures" {
+  expect_no_need_to_sort(each(0..6), each(80, 120))
+}
+
+// No order of the subjects helps here, since the first measure is spread out.
+test "exact measures take little more work than the same traits as labels" (seed: u32) {
+  var rng = random.new(seed)
+  measure_count = 2 + rng.below(9)
+  var measured = tied_subjects(edit rng, measure_count)
+  labeled = measured.map(subject => {
+    subject_with(subject.measures.map(measure => "{measure}"), [rng.below(1000)])
+  })
+
+  for position, edit subject in measured {
+    subject.measures.insert(0, labeled[position].measures[0])
+  }
+
+  tolerances = [Tolerance(100)] + List.filled(measure_count, Tolerance(0))
+  expect work_to_match(measured[..50], measured, tolerances)
+    <= 2 * work_to_match(labeled[..50], labeled, [100])
 }

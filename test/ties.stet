@@ -4,11 +4,12 @@ import random { Rng }
 import riskset { Design, Period, Sample, Subject, Tolerance }
 import ./timing { is_quick, sample_within }
 
-// Each kind of measure is 0 for most subjects.
+// Each kind of measure but an age is 0 for most subjects.
 table Measure | tolerance: Tolerance {
   count       | 1
   amount      | 100
   flag        | 0
+  age         | 10
 }
 
 fn Measure.draw(self, edit rng: Rng) -> Int {
@@ -20,6 +21,7 @@ fn Measure.draw(self, edit rng: Rng) -> Int {
     }
     :amount => if rng.below(20) == 0 { 1 + rng.below(1000) } else { 0 }
     :flag => Int(rng.below(20) == 0)
+    :age => rng.below(100)
   }
 }
 
@@ -78,6 +80,8 @@ fn main() -> u8 {
     ties_are_quick("six amounts", List.filled(6, Measure.amount)),
     ties_are_quick("six flags, staggered", List.filled(6, Measure.flag), is_staggered: true),
     ties_are_quick("ten flags", List.filled(10, Measure.flag)),
+    ties_are_quick("sixteen amounts", List.filled(16, Measure.amount)),
+    ties_are_quick("an age and eight amounts", [Measure.age] + List.filled(8, Measure.amount)),
   ]
   if results.has(false) { 1 } else { 0 }
 }
