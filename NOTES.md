@@ -17,6 +17,8 @@
 11. A subject that changes is still one subject, even if it goes back to earlier traits. It keeps its position, counts once among a set's candidates, and is listed once if it's chosen. It has one chance and one weight, from all the sets that it was a candidate for under any of its traits.
 12. A change that only restates the traits a subject already has alters no set's candidates, and nobody's chance apart from rounding.
 13. When I drop unmatched events, every set has a control, and the sets are exactly those with controls that the same seed gives when I keep them.
+14. However many subjects share their measures, I never have to sort them to get a quick answer.
+15. With one measure or none, a seed gives the sample that it always has, so that I can repeat my earlier studies.
 
 ## Other rules
 - A subject's first event is its earliest, however they're listed, and whether or not it was observed. Every other is a repeat, including a second listing of the same time.

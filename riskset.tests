@@ -64,6 +64,15 @@ test "controls meet all of the matching rules" {
   expect everyone(subjects, [2, 1]) == [[1]]
 }
 
+test "subjects that share their measures each count as a candidate" {
+  measures: List<List<Int>> = [[0, 0], [0, 1], [1, 1], [2, 0], [0, 0], [0, 2]]
+  var subjects = measures.map(own => Subject { ..observed(1, 100), measures: own })
+  subjects[0].events = [10]
+  drawn = sample(subjects, Design { controls_per_case: 1, tolerances: [1, 1] }, 1)
+  expect drawn.sets.map(set => set.candidates) == [3]
+  expect drawn.chances == [1.0, 1.0 / 3.0, 1.0 / 3.0, 0.0, 1.0 / 3.0, 0.0]
+}
+
 test "a case is short only if it has fewer candidates than were asked for" {
   subjects = [observed(0, 9, [1]), observed(0, 9, [2]), observed(0, 9, [3]), observed(0, 9, [4])]
   sets = sample(subjects, Design { controls_per_case: 2 }, 1).sets

@@ -13,6 +13,13 @@ import ./tally { Tally }
 const leaf_size = 32
 const max_slots = Size.largest()
 
+// A node with more levels below it than `halving_levels` keeps a large tie together, however uneven
+// that makes its sides. Any other is cut in the middle, which brings the longest list down to
+// leaves before the levels run out.
+const halving_levels = 48
+const max_levels = halving_levels + 64
+type Levels = Int where 0 <= it <= max_levels
+
 // The slots `from..to`.
 pub data Run { from: Size, to: Size }
 
@@ -34,21 +41,15 @@ pub type Index {
 data Point { profile: Size, coordinates: List<Int> }
 
 // `extents` bounds the coordinates of the points in `run`, on each axis.
-type Node { run: Run, extents: List<Extent>, halves: Box<Halves>? }
+type Node { run: Run, extents: List<Extent>, levels: Levels, halves: Box<Halves>? }
   // This limits the depth of a search.
-  where if halves is some(both) {
-    both.left.run.is_half_of(run) and both.right.run.is_half_of(run)
-  }
+  where if halves is some(both) { both.left.levels < levels and both.right.levels < levels }
 
+// These needn't be the same size.
 data Halves { left: Node, right: Node }
 data Extent { low: Int, high: Int }
 
 fn Run.size(self) -> Int { @to - @from }
-
-// Rounding up is allowed, since the whole may have an odd size.
-fn Run.is_half_of(self, whole: Run) -> Bool {
-  whole.size() > leaf_size and 0 <= @size() <= (whole.size() + 1) / 2
-}
 
 pub fn Index.new(profiles: [Profile], measure_tolerances: [Tolerance]) -> Index {
   proved require every profile in profiles {
@@ -69,7 +70,11 @@ pub fn Index.new(profiles: [Profile], measure_tolerances: [Tolerance]) -> Index 
   var tolerances: List<Tolerance> = [0], points = points_of(profiles)
   tolerances.extend(measure_tolerances)
   spec unarranged = points
-  root = arrange(edit points, 0, tolerances)
+
+  // The tree's order decides which controls a seed draws. With at most one measure, ties cost
+  // nothing, and users rely on that order to repeat their studies.
+  levels = if measure_tolerances.size <= 1 { halving_levels } else { max_levels }
+  root = arrange(edit points, 0, tolerances, levels)
   columns = List.filled_by(tolerances.size, axis => points.map(point => point.coordinates[axis]))
   proof columns_are_bounded(root, points, columns)
   order = points.map(point => point.profile)
@@ -113,27 +118,62 @@ fn points_of(profiles: [Profile]) -> List<Point> {
 }
 
 // Puts the points in the tree's order, and returns the tree. Their slots begin at `from`.
-fn arrange(edit points: [Point], from: Size, tolerances: [Tolerance]) -> Node {
+fn arrange(edit points: [Point], from: Size, tolerances: [Tolerance], levels: Levels) -> Node {
   proved require from + points.size <= max_slots
   proved require every point in points { point.coordinates.size == tolerances.size }
-  decreases points.size
+  decreases levels
   claim is_permutation(points, old points)
+  claim result.levels == levels
   claim result.run.from == from and bounds_points(result, points, tolerances.size)
 
   run = Run { from, to: from + points.size }
   extents = List.filled_by(tolerances.size, axis => extent_of(points, axis))
-  axis = widest_axis(extents, tolerances) else return Node { run, extents, halves: none }
+  axis = widest_axis(extents, tolerances) else return Node { run, extents, levels, halves: none }
+
+  // Halving cuts through ties, so first put like points side by side. Later sorts are stable.
+  if levels == halving_levels + 1 { points.sort_with((a, b) => a.coordinates < b.coordinates) }
 
   // Leaves are sorted too, so that matches on a single measure are never scattered.
   points.sort_by_int(point => point.coordinates[axis])
-  if points.size <= leaf_size { return Node { run, extents, halves: none } }
+  if points.size <= leaf_size or levels == 0 { return Node { run, extents, levels, halves: none } }
 
-  middle = points.size / 2
+  cut = if levels > halving_levels {
+    cut_beside_ties(points, axis, tolerances[axis])
+  } else {
+    points.size / 2
+  }
 
-  // allow(deep-input): Each level halves the points.
-  left = arrange(edit points[..middle], from, tolerances)
-  right = arrange(edit points[middle..], from + middle, tolerances)
-  Node { run, extents, halves: Box.of(Halves { left, right }) }
+  // allow(deep-input): The levels are limited.
+  left = arrange(edit points[..cut], from, tolerances, levels - 1)
+  right = arrange(edit points[cut..], from + cut, tolerances, levels - 1)
+  Node { run, extents, levels, halves: Box.of(Halves { left, right }) }
+}
+
+// Returns a cut near the middle of points that are sorted on this axis, and aren't all the same on
+// it. A cut through a tie would leave its value on both sides, so a search could rule out neither.
+fn cut_beside_ties(points: [Point], axis: Size, tolerance: Tolerance) -> Size {
+  proved require points.size > 0 and every point in points { axis < point.coordinates.size }
+  claim result <= points.size
+
+  // Cutting a small tie costs less than uneven leaves would.
+  ties = near_the_median(points, axis, 0)
+  if ties.size() <= leaf_size { return points.size / 2 }
+
+  // If most points have the median's value then so do most cases, which take all that's near it.
+  near = near_the_median(points, axis, tolerance)
+  whole = if ties.size() > points.size / 2 and near.size() < points.size { near } else { ties }
+  if whole.from >= points.size - whole.to { whole.from } else { whole.to }
+}
+
+// Returns the positions of the sorted points that are within `distance` of their median.
+fn near_the_median(points: [Point], axis: Size, distance: Tolerance) -> Run {
+  proved require points.size > 0 and every point in points { axis < point.coordinates.size }
+
+  median = i128(points[points.size / 2].coordinates[axis])
+  Run {
+    from: points.partition_point(point => point.coordinates[axis] < median - distance),
+    to: points.partition_point(point => point.coordinates[axis] <= median + distance),
+  }
 }
 
 fn extent_of(points: [Point], axis: Size) -> Extent {
@@ -175,7 +215,7 @@ fn Index.search(self, node: Node, center: [Int], at_risk: Tally, edit runs: List
   proved require at_risk.counts.size == @order.size
   claim are_ordered(runs, node.run.to)
   claim @adds_matches(old runs, runs, node.run, center, at_risk.counts)
-  decreases node.run.size()
+  decreases node.levels
 
   match overlap(node.extents, center, @tolerances) {
     :outside => {}

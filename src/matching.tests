@@ -47,6 +47,13 @@ test "measures and tolerances can be as large as an Int" {
   expect index.matches_of(3) == [2, 3]
 }
 
+test "tied measures can be at either end of an Int" {
+  (usual, rare) = each((Int.min_value(), Int.max_value()), (Int.max_value(), Int.min_value()))
+  subjects = List.filled_by(99, i => subject_with([], [if i < 2 { rare } else { usual }, 0]))
+  index = index_of(subjects, [Int.max_value(), 0])
+  expect index.matches_of(0) == [0, 1] and index.matches_of(2).size == 97
+}
+
 test "it finds the same matches as comparing every pair" (seed: u32, size: u8) {
   var rng = random.new(seed)
   tolerances = List.filled_by(rng.below(4), _ => Tolerance(rng.below(6)))

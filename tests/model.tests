@@ -171,6 +171,27 @@ test "studies with changes that need deep trees agree with the model" {
   expect_agreement(subjects, design, 1)
 }
 
+// With 150 measures, the tree is deep enough that it goes back to halving.
+test "studies whose measures are mostly 0 agree with the model" {
+  var rng = random.new(each(0..3))
+  measure_count = each(2, 6, 150)
+  var (subjects, design) = changing_study(edit rng, 300, each(Repeats.all))
+  design.tolerances = List.filled_by(measure_count, _ => Tolerance(rng.below(3)))
+  for edit subject in subjects {
+    subject.measures = mostly_zeros(edit rng, measure_count)
+    subject.changes = Set.of(subject.changes.map(change => change.time)).map(time => Change {
+      ..traits_then(subject, time),
+      measures: mostly_zeros(edit rng, measure_count),
+    })
+  }
+
+  expect_agreement(subjects, design, 1)
+}
+
+fn mostly_zeros(edit rng: Rng, size: Size) -> List<Int> {
+  List.filled_by(size, _ => if rng.below(size) == 0 { rng.between(-2, 4) } else { 0 })
+}
+
 test "studies that drop unmatched events agree with the model" (seed: u32, size: u8) {
   var rng = random.new(seed)
   (subjects, design) = changing_study(edit rng, Size(size) / 2, each(Repeats.all))
