@@ -75,6 +75,9 @@ pub data Sample {
   // In order of time and then of subject. It's empty unless the design drops unmatched events. A
   // subject here can still be in other sets, and then has a chance and a weight like anyone else.
   dropped_events: List<DroppedEvent> = [],
+  // The number of listed events, first or not, that were outside all of their subject's periods.
+  // It's 0 unless the design censors those.
+  censored_events: Size = 0,
 }
 
 // Draws controls for each observed first event, and for observed repeats if the design includes

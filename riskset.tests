@@ -69,7 +69,7 @@ test "subjects that share their measures each count as a candidate" {
   var subjects = measures.map(own => Subject { ..observed(1, 100), measures: own })
   subjects[0].events = [10]
   drawn = sample(subjects, Design { controls_per_case: 1, tolerances: [1, 1] }, 1)
-  expect drawn.sets.map(set => set.candidates) == [3]
+  expect drawn.sets.map(set => set.candidates) == [3] and drawn.censored_events == 0
   expect drawn.chances == [1.0, 1.0 / 3.0, 1.0 / 3.0, 0.0, 1.0 / 3.0, 0.0]
 }
 
