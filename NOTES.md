@@ -7,7 +7,7 @@
 1. Every control was under observation and event-free at its case's time, and meets the matching rules by the traits that both had then.
 2. Nobody who qualifies is overlooked. A subject that fails later remains eligible until then, and so does one that has already been a control.
 3. By default, each observed first event gets exactly one set, and no other event gets one. For accepted input, the sets, chosen subjects and chances are just what I'd get by listing only each subject's first event. If my design includes repeats, every observed event gets exactly one set. The one exception is an unmatched event, if my design drops those: it's listed as dropped instead.
-4. No observed event vanishes: the sets, the skipped repeats and the dropped events add up to the number of observed events.
+4. No event vanishes: the sets, the skipped repeats and the dropped events add up to the number of observed events, and with the censored events, to the number of events that I listed.
 5. A case gets as many controls as I asked for, and nobody is in a set twice. A case with too few candidates gets all of them, and only such a case is marked short.
 6. The draw is fair, and a subject's reported chance is its real chance of being chosen.
 7. The number of subjects reported as having no chance is exactly the number that are neither a case nor a candidate of any set.

@@ -14,8 +14,8 @@ import ./src/odds { levels, levels_are_few }
 import ./src/pool { Pool, is_member, members_before }
 import ./src/profile { Profile, are_profiles_of, profiles_of }
 import ./src/rules {
-  count_observed_events, is_at_risk, is_event_free, is_first_problem, is_match, is_usable,
-  sets_due_at, traits_at,
+  count_observed_events, count_unobserved_events, is_at_risk, is_event_free, is_first_problem,
+  is_match, is_usable, sets_due_at, traits_at,
 }
 import ./src/study
 import ./src/sweep { Sweep }
@@ -132,6 +132,14 @@ pub fn sample(subjects: [Subject], design: Design, seed: Int) -> Sample fails In
       == count_observed_events(subjects)
   }
 
+  // Nor does any other that was listed.
+  claim if succeeds {
+    result.sets.size + result.skipped_repeats + result.dropped_events.size + result.censored_events
+      == subjects.sum(subject => subject.events.size)
+  }
+
+  claim if succeeds { result.censored_events == count_unobserved_events(subjects) }
+  claim if succeeds and design.unobserved_events is :refuse { result.censored_events == 0 }
   claim if succeeds and design.repeat_events is :include { result.skipped_repeats == 0 }
 
   // No history is examined in vain, and none that's needed is left out.

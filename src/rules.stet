@@ -33,6 +33,10 @@ pub spec fn count_observed_events(subjects: [Subject]) -> Int {
   subjects.sum(subject => subject.events.count(event => is_observed(subject, event)))
 }
 
+pub spec fn count_unobserved_events(subjects: [Subject]) -> Int {
+  subjects.sum(subject => subject.events.count(event => not is_observed(subject, event)))
+}
+
 pub spec fn is_at_risk(subject: Subject, time: Int) -> Bool {
   is_observed(subject, time) and is_event_free(subject, time)
 }

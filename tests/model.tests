@@ -111,6 +111,8 @@ fn expect_agreement(subjects: [Subject], design: Design, seed: Int) {
     == due.filter(event => is_dropped(subjects, design, event))
   expect sample.sets.size + sample.skipped_repeats + sample.dropped_events.size
     == observed_events(subjects).size
+  expect observed_events(subjects).size + sample.censored_events
+    == subjects.sum(subject => subject.events.size)
 
   var missed = List.filled(subjects.size, 1.0), in_a_set = Set<Size>()
   var had_a_chance = Set<Size>()
