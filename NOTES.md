@@ -24,7 +24,7 @@
 - A subject's first event is its earliest, however they're listed, and whether or not it was observed. Every other is a repeat, including a second listing of the same time.
 - A subject is never a control from its first event on, even if it leaves and comes back, and whatever the design does with repeats.
 - Subjects whose events are at the same time aren't each other's controls, since a control has to be event-free.
-- An unobserved event is refused unless the design censors it, even if it's a repeat that would get no set. A censored one isn't among the reported repeats.
+- An unobserved event is refused unless the design censors it, even if it's a repeat that would get no set. A censored one is counted as censored, once for each listing, and isn't among the reported repeats.
 - If a subject's first event is censored, then by default it's never a case, though its later events were observed.
 - The times for loose matching are acceptable as README.md gives them.
 - Sets at the same time are in order of their cases' positions. Controls and chosen subjects are in order of position too.

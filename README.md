@@ -54,7 +54,7 @@ Subjects are referred to by their positions in your list. Times and measures are
 | `Subject.changes` | How its traits change, in any order. Each `Change` has a `time`, and **all** of the `labels` and `measures` that the subject has from then on. |
 | `Design.controls_per_case` | How many controls to draw, at least 1. |
 | `Design.tolerances` | For each measure, the greatest difference allowed, which can be 0. |
-| `Design.unobserved_events` | What to do about an event outside all of its subject's periods. The default is `:refuse`. With `:censor` it gets no set, but still ends the subject's time at risk. This applies to repeats too. |
+| `Design.unobserved_events` | What to do about an event outside all of its subject's periods. The default is `:refuse`. With `:censor` it gets no set and is counted in `censored_events`, but still ends the subject's time at risk. This applies to repeats too. |
 | `Design.repeat_events` | What to do about repeats. The default is `:skip`: only first events get sets, just as if you had listed only those. With `:include` every observed event gets a set, which **can overstate a risk** (see below). |
 | `Design.unmatched_events` | What to do about an event that's due a set but has no candidates. The default is `:keep`: it gets a set with no controls, and its history is listed. With `:drop` it gets no set, and **weighted totals understate the number of failures** (see below). |
 
@@ -85,6 +85,7 @@ A dropped event doesn't make its subject a case, so that subject is left off `ch
 | `skipped_repeats` | How many observed events got no set because they were repeats. It's 0 if the design includes them. |
 | `subjects_without_chance` | How many subjects have a chance of 0, because they were neither a case nor a candidate for any set. |
 | `dropped_events` | The `time` and `subject` of each unmatched event that was dropped, in the order that sets have. It's empty if the design keeps them. Skipped repeats and censored events were never due a set, so they aren't here. |
+| `censored_events` | How many listed events were outside all of their subject's periods. First events and repeats both count, once for each listing. It's 0 if the design refuses them. If it's more than you expect, check that your periods don't end just before their events. |
 
 If you take one of these records apart with a pattern, end it with `..`, and if you `match` on a `reason`, give it an `else`. Then it still builds when a field or a reason is added.
 
@@ -114,6 +115,7 @@ For every input, `sample` finishes without a panic, unless it runs out of memory
 - An event that's due a set has exactly one, or else is listed once in `dropped_events`. There are no other sets or dropped events. Both lists are in order of time, and then of subject.
 - With `:keep`, nothing is dropped. With `:drop`, no dropped event had a candidate, every set has a control, and the sets are exactly those with controls that the same seed gives with `:keep`.
 - The sets, `skipped_repeats` and `dropped_events` add up to the number of observed events. With `:include`, none are skipped.
+- `censored_events` is exactly the number of listed events outside all of their subject's periods, and is 0 with `:refuse`. With the three above, it adds up to the number of events that you listed.
 - `chosen` lists each subject that's in a set once, and nobody else.
 
 **The chances and weights**

@@ -184,7 +184,16 @@ pub fn sample(subjects: [Subject], design: Design, seed: Int) -> Sample fails In
   chosen = chosen_in(sets, chances)
   proof those_without_a_chance_are_left_out(chances, sets, subjects, design)
   subjects_without_chance = chances.count(chance => chance == 0.0)
-  Sample { sets, chosen, chances, skipped_repeats, subjects_without_chance, dropped_events }
+  censored_events = timeline.count_censored(subjects)
+  Sample {
+    sets,
+    chosen,
+    chances,
+    skipped_repeats,
+    subjects_without_chance,
+    dropped_events,
+    censored_events,
+  }
 }
 
 // Returns a set for every event that's due one, even if it has no candidates, each subject's chance

@@ -1,7 +1,8 @@
 // Turns the subjects' histories into the lists that a sweep through time follows.
 
 import ./rules {
-  count_observed_events, has_forward_periods, is_at_risk, is_event_free, is_observed, sets_due_at,
+  count_observed_events, count_unobserved_events, has_forward_periods, is_at_risk, is_event_free,
+  is_observed, sets_due_at,
 }
 import ./study { Period, Repeats, Subject }
 
@@ -89,6 +90,24 @@ pub fn cases(subjects: [Subject], repeat_events: Repeats) -> (List<Case>, Size) 
 
   all.sort_by_int(case => case.time)
   (all, skipped.size)
+}
+
+// Returns the number of listed events that are outside all of their subject's periods.
+pub fn count_censored(subjects: [Subject]) -> Size {
+  claim result == count_unobserved_events(subjects)
+
+  // As in `cases`, a list's size can't overflow.
+  var censored = List<Int>()
+  for position, subject in subjects {
+    invariant censored.size == count_unobserved_events(subjects[..position])
+
+    was_observed = subject.observed_flags()
+    for at, time in subject.events {
+      if not was_observed[at] { censored.push(time) }
+    }
+  }
+
+  censored.size
 }
 
 // Returns the boundaries in order of time.

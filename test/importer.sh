@@ -29,6 +29,16 @@ fn main() {
   // So does one that was written before unmatched events could be dropped.
   _ = Design { controls_per_case: 1, tolerances: [], unobserved_events: :refuse, repeat_events: :skip }
   _ = Sample { sets: [], chosen: [], chances: [], skipped_repeats: 0, subjects_without_chance: 0 }
+
+  // So does one that was written before censored events were counted.
+  _ = Sample {
+    sets: [],
+    chosen: [],
+    chances: [],
+    skipped_repeats: 0,
+    subjects_without_chance: 0,
+    dropped_events: [],
+  }
 }
 END
 
