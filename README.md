@@ -91,6 +91,8 @@ If you take one of these records apart with a pattern, end it with `..`, and if 
 
 Each set is drawn independently, so a subject can be a control more than once. A case's chance is 1. Anyone else's is `1 - ∏(1 - controls / candidates)`, over the sets for which it was a candidate (Samuelsen, 1997). The weights let you reuse the chosen subjects outside their own sets. No weight stands for a subject whose chance is 0, so **weighted totals leave those subjects out.** Check `subjects_without_chance` before you rely on one, since tight matching can leave out much of a population.
 
+**Weighted rates and shares describe only the subjects with a chance.** Those left out mostly never failed, so **a weighted failure rate can be far too high,** whether you keep or drop unmatched events. Of 6,000 tightly matched pumps, 12% failed, but the weights made that 53% with `:keep` and 42% with `:drop`. Work out a failure rate from your own data. The sets' own ratio doesn't suffer from this, since it compares each case with its own controls and uses no weights.
+
 With a million subjects and 50,000 cases, a call takes about this long. Here a tight tolerance is a tenth of its measure's range, and a loose one is three tenths.
 
 | Matching on | Seconds |

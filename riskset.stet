@@ -69,8 +69,8 @@ pub data Sample {
   chances: List<F64>,
   // The number of observed events that got no set because they were repeats.
   skipped_repeats: Size = 0,
-  // The number of subjects whose chance is 0. No weight stands for them, so weighted totals leave
-  // them out.
+  // The number of subjects whose chance is 0. No weight stands for them, so weighted totals, rates
+  // and shares leave them out. Most never failed, so a weighted failure rate can be far too high.
   subjects_without_chance: Size = 0,
   // In order of time and then of subject. It's empty unless the design drops unmatched events. A
   // subject here can still be in other sets, and then has a chance and a weight like anyone else.

@@ -115,6 +115,18 @@ test "a subject's chance grows with each draw that it's a candidate for" {
   expect drawn.chances == [1.0, 1.0, 0.625, 0.25, 0.25, 0.5, 0.0]
 }
 
+// README.md warns of this: the weights say that a half failed, where a tenth did.
+test "the weights stand only for the subjects with a chance" {
+  subjects = List.filled_by(10, position => Subject {
+    ..observed(1, 100, if position == 0 { [10] } else { [] }),
+    labels: [if position < 2 { "north" } else { "south" }],
+  })
+
+  drawn = sample(subjects, Design { controls_per_case: 1 }, 1)
+  expect drawn.chosen == [Chosen { subject: 0, weight: 1.0 }, Chosen { subject: 1, weight: 1.0 }]
+  expect drawn.subjects_without_chance == 8
+}
+
 test "a history is listed once, however many sets it's in" {
   subjects = [observed(0, 9), observed(0, 9, [4]), observed(7, 9), observed(0, 9, [2, 3])]
   drawn = sample(subjects, Design { controls_per_case: 2, repeat_events: each(Repeats.all) }, 1)
