@@ -1,7 +1,7 @@
 # Notes
 
 ## Open questions
-- Is it right that a subject whose event is dropped can still have a chance, and be listed? The ticket for dropping says that it's left off the histories, with a chance of 0. But it may have been a candidate or a control of an earlier set, or, with repeats included, the case of another. Leaving it off would then break rules 6 to 8, and taking it out of those sets would break rules 2 and 13. So for just those subjects, the rules win: see the line on a dropped event's subject below.
+None.
 
 ## Rules that must always hold
 1. Every control was under observation and event-free at its case's time, and meets the matching rules by the traits that both had then.
@@ -26,7 +26,7 @@
 - Subjects whose events are at the same time aren't each other's controls, since a control has to be event-free.
 - An unobserved event is refused unless the design censors it, even if it's a repeat that would get no set. A censored one is counted as censored, once for each listing, and isn't among the reported repeats.
 - If a subject's first event is censored, then by default it's never a case, though its later events were observed.
-- The times for loose matching are acceptable as README.md gives them.
+- The times for loose matching, and for ten measures, are acceptable as README.md gives them.
 - Sets at the same time are in order of their cases' positions. Controls and chosen subjects are in order of position too.
 - An event is unmatched if it's due a set but has no candidates. By default it's kept: its set has no controls, its case's chance is 1, and that history is listed.
 - If the design drops unmatched events, they get no sets, and are listed with their times and subjects in the order that sets have. Skipped repeats and censored events aren't listed. A short set with a control stays.
@@ -38,4 +38,5 @@
 - A change with the wrong number of labels or measures is refused, even if no set would use it. So are two changes of one subject at the same time that give different traits, but not identical ones. These refusals give the change's time.
 - If a subject has several problems, one with its own traits, periods or events is named before one with its changes.
 - The order in which a subject lists its changes makes no difference to the sample. Adding a change, even a later one or one that only restates, can alter which of a set's candidates a seed draws.
+- With two or more measures, a change to the package may alter which controls a seed draws, but not the candidates, or anyone's chance apart from rounding.
 - Reordering the subjects can change which controls a seed draws, but not anyone's chance, apart from rounding.

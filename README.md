@@ -101,6 +101,10 @@ With a million subjects and 50,000 cases, a call takes about this long. Here a t
 | Two or three tight measures | 5 to 10 |
 | Three to five loose measures, with 800 subjects at risk at a time | 10 |
 | Two, three or five loose measures, with a quarter of the subjects at risk at a time | 15, 40 or 65 |
+| Six to ten yes/no measures matched exactly, or six to eight counts or amounts that are mostly 0 | 1 to 3 |
+| Ten normally distributed measures, each matched to within a standard deviation | About 125 |
+
+You needn't sort the subjects first, however many of them share their measures.
 
 With 200,000 subjects that have ten changes each and 10,000 cases, matched on a label and a measure, a call takes 2 to 3 seconds. On three loose measures it takes about 20. One subject with 100,000 changes takes well under a second.
 
@@ -144,8 +148,8 @@ For every input, `sample` finishes without a panic, unless it runs out of memory
 - That a change which only restates leaves the chances the same to within 1e-12, comparing two samples.
 - That dropping leaves every other subject's chance exactly as it was, and not just within rounding of it.
 - That reordering the subjects doesn't change their chances, and that reordering a subject's changes doesn't change the sample.
-- That a seed gives the same sample after a change to this package, which only the demo's output checks.
+- That with one measure or none, a seed gives the same sample after a change to this package, which the demo and eight recorded samples check. With two or more, another version of the package may draw other controls, from the same candidates.
 - The wording of each refusal.
 - That a program which has `must not panic` can call the package (test/importer.sh).
 
-The sets and chances are also compared with a slow model, on up to 80,000 subjects, and test/large.stet checks some of them by brute force on a million, and on 200,000 with ten changes each. test/speed.stet checks that long histories, many changes, many dropped events and subjects that aren't at risk don't make a call slow. Nothing checks the exact times above.
+The sets and chances are also compared with a slow model, on up to 80,000 subjects, and test/large.stet checks some of them by brute force on a million, and on 200,000 with ten changes each. test/speed.stet checks that long histories, many changes, many dropped events and subjects that aren't at risk don't make a call slow, and test/ties.stet does the same for measures that most subjects share. Smaller studies check that sorting the subjects first saves little work. Nothing checks the exact times above.
