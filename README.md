@@ -121,7 +121,7 @@ For every input, `sample` finishes without a panic, unless it runs out of memory
 - An event that's due a set has exactly one, or else is listed once in `dropped_events`. There are no other sets or dropped events. Both lists are in order of time, and then of subject.
 - With `:keep`, nothing is dropped. With `:drop`, no dropped event had a candidate, every set has a control, and the sets are exactly those with controls that the same seed gives with `:keep`.
 - The sets, `skipped_repeats` and `dropped_events` add up to the number of observed events. With `:include`, none are skipped.
-- `censored_events` is exactly the number of listed events outside all of their subject's periods, and is 0 with `:refuse`. With the three above, it adds up to the number of events that you listed.
+- `censored_events` is exactly the number of listed events outside all of their subject's periods, and is 0 with `:refuse`. With the sets, `skipped_repeats` and `dropped_events`, it adds up to the number of events that you listed.
 - `chosen` lists each subject that's in a set once, and nobody else.
 
 **The chances and weights**
