@@ -1,24 +1,16 @@
 // Checks that events outside their subjects' periods are reported.
 
-import riskset { Design, InvalidSubject, Period, Sample, Subject }
+import riskset { Design, InvalidSubject, Period, Subject }
+import ./helpers { controls_of, observed, one_control, outline }
 
-const censoring = Design { controls_per_case: 1, unobserved_events: :censor }
-
-fn observed(from: Int, through: Int, take events: List<Int> = []) -> Subject {
-  Subject { periods: [Period { from, through }], events }
-}
-
-// Returns the time and the controls of each set.
-fn outline(sample: Sample) -> List<(Int, List<Size>)> {
-  sample.sets.map(set => (set.time, set.controls))
-}
+const censoring = Design { ..one_control, unobserved_events: :censor }
 
 test "periods that end a day before their events don't look as if nothing had failed" {
   subjects = List.filled(3, observed(1, 100, [101])) + [observed(1, 100)]
   sample = riskset.sample(subjects, censoring, 1)
   expect sample.sets.is_empty() and sample.subjects_without_chance == 4
   expect sample.censored_events == 3
-  expect riskset.sample(subjects, Design { controls_per_case: 1 }, 1) fails InvalidSubject {
+  expect riskset.sample(subjects, one_control, 1) fails InvalidSubject {
     subject: 0,
     reason: :unobserved_event(101),
   }
@@ -30,7 +22,7 @@ fn with_six_events() -> List<Subject> {
 
 test "each listing of an unobserved event is censored, whether it's a first event or a repeat" {
   sample = riskset.sample(with_six_events(), censoring, 1)
-  expect outline(sample) == [(30, [2])]
+  expect outline(sample) == [(30, 1, 1)] and controls_of(sample.sets) == [[2]]
   expect sample.skipped_repeats == 2 and sample.dropped_events.is_empty()
   expect sample.censored_events == 3
 }
@@ -38,7 +30,8 @@ test "each listing of an unobserved event is censored, whether it's a first even
 test "as many are censored when repeats get sets and unmatched events are dropped" {
   design = Design { ..censoring, repeat_events: :include, unmatched_events: :drop }
   sample = riskset.sample(with_six_events(), design, 1)
-  expect outline(sample) == [(30, [2]), (50, [2])] and sample.skipped_repeats == 0
+  expect outline(sample) == [(30, 1, 1), (50, 0, 1)] and controls_of(sample.sets) == [[2], [2]]
+  expect sample.skipped_repeats == 0
   expect sample.dropped_events == [riskset.DroppedEvent { time: 60, subject: 1 }]
   expect sample.censored_events == 3
 }

@@ -2,19 +2,13 @@
 
 import random
 import riskset { Change, Design, InvalidSubject, Period, Sample, Subject }
+import ./helpers { controls_of, estimated_ratio, full_sets, observed, one_control }
 
-const one_control = Design { controls_per_case: 1 }
 const two_controls = Design { controls_per_case: 2 }
-const observed = Subject { periods: [Period { from: 1, through: 100 }] }
-const basic = Subject { ..observed, labels: ["basic"] }
-const premium = Subject { ..observed, labels: ["premium"] }
+const basic = observed(labels: ["basic"])
+const premium = observed(labels: ["premium"])
 
 fn to(plan: Str, time: Int) -> Change { Change { time, labels: [plan] } }
-
-// With more places than subjects, each set has all of its candidates.
-fn candidates(subjects: [Subject]) -> List<List<Size>> {
-  riskset.sample(subjects, Design { controls_per_case: 99 }, 1).sets.map(set => set.controls)
-}
 
 fn with_one_upgrade() -> List<Subject> {
   [
@@ -28,7 +22,7 @@ fn with_one_upgrade() -> List<Subject> {
 
 test "a subject that's a candidate on two plans has one chance, and is listed once" {
   subjects = with_one_upgrade()
-  expect candidates(subjects) == [[2, 3], [2, 4]]
+  expect controls_of(full_sets(subjects)) == [[2, 3], [2, 4]]
 
   samples = List.filled_by(40, seed => riskset.sample(subjects, one_control, seed))
   for sample in samples {
@@ -47,7 +41,7 @@ test "changes that restate a plan, or come after every set, alter no candidate o
   var subjects = with_one_upgrade()
   subjects[3].changes = [to("basic", 5), to("basic", 55)]
   subjects[4].changes = [to("basic", 61)]
-  expect candidates(subjects) == [[2, 3], [2, 4]]
+  expect controls_of(full_sets(subjects)) == [[2, 3], [2, 4]]
   expect riskset.sample(subjects, one_control, 1).chances == [1.0, 1.0, 0.75, 0.5, 0.5]
 }
 
@@ -61,15 +55,14 @@ test "a change at the very time of a set counts, for the case and for the others
   ]
 
   sample = riskset.sample(subjects, Design { controls_per_case: 3 }, 1)
-  expect sample.sets.map(set => set.controls) == [[1, 4]] and sample.sets[0].is_short
+  expect controls_of(sample.sets) == [[1, 4]] and sample.sets[0].is_short
   expect sample.sets[0].labels == ["premium"] and sample.sets[0].measures.is_empty()
   expect sample.subjects_without_chance == 2
 }
 
 fn measuring(measure: Int, changes: [(Int, Int)]) -> Subject {
   Subject {
-    ..observed,
-    measures: [measure],
+    ..observed(measures: [measure]),
     changes: changes.map(((time, later)) => Change { time, measures: [later] }),
   }
 }
@@ -83,7 +76,7 @@ test "a measure is that of the latest change so far, however the changes are lis
   ]
 
   sample = riskset.sample(subjects, Design { ..two_controls, tolerances: [5] }, 1)
-  expect sample.sets.map(set => set.controls) == [[1, 3]]
+  expect controls_of(sample.sets) == [[1, 3]]
   expect sample.sets[0].candidates == 2 and not sample.sets[0].is_short
   expect sample.sets[0].measures == [200] and sample.sets[0].labels.is_empty()
   expect sample.subjects_without_chance == 1
@@ -100,7 +93,7 @@ test "a change in a gap takes effect, and none puts a subject at risk" {
 
   sample = riskset.sample(subjects, two_controls, 1)
   expect sample.sets.map(set => set.time) == [5, 35, 50]
-  expect sample.sets.map(set => set.controls) == [[0], [2], [0]]
+  expect controls_of(sample.sets) == [[0], [2], [0]]
   expect sample.sets.all(set => set.is_short)
   expect sample.chances == [1.0, 1.0, 1.0, 1.0]
 }
@@ -109,12 +102,12 @@ test "a repeat's set uses its own time" {
   subjects = [Subject { ..basic, events: [10, 60], changes: [to("premium", 30)] }, basic, premium]
 
   firsts = riskset.sample(subjects, one_control, 1)
-  expect firsts.sets.map(set => set.controls) == [[1]] and firsts.sets[0].labels == ["basic"]
+  expect controls_of(firsts.sets) == [[1]] and firsts.sets[0].labels == ["basic"]
   expect firsts.skipped_repeats == 1 and firsts.subjects_without_chance == 1
 
   all = riskset.sample(subjects, Design { ..one_control, repeat_events: :include }, 1)
   expect all.sets.map(set => set.time) == [10, 60]
-  expect all.sets.map(set => set.controls) == [[1], [2]]
+  expect controls_of(all.sets) == [[1], [2]]
   expect all.sets.map(set => set.labels) == [["basic"], ["premium"]]
   expect all.subjects_without_chance == 0
 }
@@ -135,7 +128,7 @@ test "changes that conflict or have the wrong labels are refused, and identical 
   ]) fails InvalidSubject { subject: 1, reason: :wrong_label_count_in_change(500) }
 
   sets = sample_beside_a_case([to("premium", 40), to("basic", 70), to("premium", 40)]).sets
-  expect sets.map(set => set.controls) == [[1]] and sets[0].candidates == 1
+  expect controls_of(sets) == [[1]] and sets[0].candidates == 1
 }
 
 test "changes can be at the first and last possible times" {
@@ -149,7 +142,7 @@ test "changes can be at the first and last possible times" {
     forever,
   ]
 
-  expect candidates(subjects) == [[2], [3]]
+  expect controls_of(full_sets(subjects)) == [[2], [3]]
 }
 
 const last_day = 730
@@ -175,17 +168,6 @@ fn subscribers() -> List<Subject> {
   })
 }
 
-// Mantel and Haenszel's estimate. Every set is the same size, so it compares the two kinds of mixed
-// pair.
-fn exposure_ratio(sample: Sample) -> F64 {
-  var pairs = [0, 0]
-  for set in sample.sets {
-    pairs[set.case % 2] += set.controls.count(control => control % 2 != set.case % 2)
-  }
-
-  F64(pairs[1]) / F64(pairs[0])
-}
-
 fn plan_on(day: Int, subject: Subject) -> Text {
   if subject.changes.any(change => change.time <= day) { "premium" } else { "basic" }
 }
@@ -201,11 +183,11 @@ test "a harmless exposure looks harmless if the changes of plan are listed, and 
     expect set.controls.all(control => plan_on(set.time, subjects[control]) == plan)
   }
 
-  expect 0.85 < exposure_ratio(sample) < 1.15
+  expect 0.85 < estimated_ratio(sample) < 1.15
 
   // Each subscriber is counted once, however many plans it had.
   expect sample.chosen.sum(chosen => chosen.weight).is_near(30_000.0, 1000.0)
 
   first_plans = subjects.map(subject => Subject { ..subject, changes: [] })
-  expect 1.25 < exposure_ratio(riskset.sample(first_plans, design, 1)) < 1.55
+  expect 1.25 < estimated_ratio(riskset.sample(first_plans, design, 1)) < 1.55
 }

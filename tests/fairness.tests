@@ -1,8 +1,9 @@
 // Counts what `sample` draws, since no proof says that a draw is fair.
 
 import riskset { Design, Period, Subject }
+import ./helpers { observed }
 
-const always = Subject { periods: [Period { from: 0, through: 9999 }] }
+const always = observed(0, 9999)
 
 // The chances assume that the sets are independent, and an analysis that each is a simple random
 // sample. Counting single subjects wouldn't notice if neighbors were always drawn together.

@@ -2,7 +2,8 @@
 // it.
 
 import random { Rng }
-import riskset { Change, Design, MatchedSet, Period, Repeats, Subject, Tolerance, Unmatched }
+import riskset { Change, Design, Period, Repeats, Subject, Tolerance, Unmatched }
+import ./helpers { full_sets, observed }
 
 fn was_present(subject: Subject, time: Int) -> Bool {
   subject.periods.any(period => period.from <= time and time <= period.through)
@@ -233,7 +234,7 @@ test "studies with tens of thousands of candidates for a case agree with the mod
 }
 
 test "a subject that's a candidate thousands of times agrees with the model" {
-  always = Subject { periods: [Period { from: 0, through: 9999 }] }
+  always = observed(0, 9999)
   subjects =
     List.filled(300, always) + [Subject { ..always, events: List.filled_by(2000, i => i / 2) }]
   expect_agreement(subjects, Design { controls_per_case: 1, repeat_events: :include }, 1)
@@ -265,11 +266,6 @@ test "reordering the subjects doesn't change anyone's chance" (seed: u32, size: 
   for at, chance in riskset.sample(order.map(position => subjects[position]), design, 2).chances {
     expect chance.is_near(chances[order[at]], 1e-12)
   }
-}
-
-// With more places than subjects, each set has all of its candidates.
-fn full_sets(subjects: [Subject], design: Design) -> List<MatchedSet> {
-  riskset.sample(subjects, Design { ..design, controls_per_case: subjects.size + 1 }, 1).sets
 }
 
 test "no later change has any say in a set's candidates" (seed: u32, size: u8) {

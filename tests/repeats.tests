@@ -1,29 +1,15 @@
 // Checks what each choice of design does with a subject's later events.
 
 import random
-import riskset { Design, InvalidSubject, Period, Repeats, Sample, Subject }
+import riskset { Design, InvalidSubject, Period, Repeats, Subject }
+import ./helpers { controls_of, estimated_ratio, expect_chances, observed, one_control, outline }
 
-const by_default = Design { controls_per_case: 1 }
-const every_event = Design { ..by_default, repeat_events: :include }
-
-fn failing_at(take events: List<Int>) -> Subject {
-  Subject { periods: [Period { from: 1, through: 100 }], events }
-}
-
-// Returns the time, the case and the number of candidates of each set.
-fn outline(sample: Sample) -> List<(Int, Int, Int)> {
-  sample.sets.map(set => (set.time, Int(set.case), Int(set.candidates)))
-}
-
-fn expect_chances(sample: Sample, expected: [F64]) {
-  expect sample.chances.size == expected.size
-  for position, chance in sample.chances { expect chance.is_near(expected[position], 1e-15) }
-}
+const every_event = Design { ..one_control, repeat_events: :include }
 
 test "a second failure gets a set and adds to the chances only if the design includes it" {
-  subjects = [failing_at([10, 30]), failing_at([20]), failing_at([]), failing_at([])]
+  subjects = [observed(events: [10, 30]), observed(events: [20]), observed(), observed()]
 
-  firsts = riskset.sample(subjects, by_default, 1)
+  firsts = riskset.sample(subjects, one_control, 1)
   expect outline(firsts) == [(10, 0, 3), (20, 1, 2)]
   expect_chances(firsts, [1.0, 1.0, 2.0 / 3.0, 2.0 / 3.0])
   expect firsts.skipped_repeats == 1
@@ -35,9 +21,9 @@ test "a second failure gets a set and adds to the chances only if the design inc
 }
 
 test "the first event is the earliest, and a second listing of it is a repeat" {
-  subjects = [failing_at([30, 10, 10]), failing_at([])]
+  subjects = [observed(events: [30, 10, 10]), observed()]
 
-  firsts = riskset.sample(subjects, by_default, 1)
+  firsts = riskset.sample(subjects, one_control, 1)
   expect outline(firsts) == [(10, 0, 1)] and firsts.sets[0].controls == [1]
   expect firsts.skipped_repeats == 2
 
@@ -47,9 +33,9 @@ test "the first event is the earliest, and a second listing of it is a repeat" {
 
 test "an event after a censored one is a repeat, which doesn't make its subject a case" {
   periods: List<Period> = [Period { from: 1, through: 20 }, Period { from: 41, through: 100 }]
-  subjects = [Subject { periods, events: [30, 50] }, failing_at([10]), failing_at([])]
+  subjects = [Subject { periods, events: [30, 50] }, observed(events: [10]), observed()]
 
-  firsts = riskset.sample(subjects, Design { ..by_default, unobserved_events: :censor }, 1)
+  firsts = riskset.sample(subjects, Design { ..one_control, unobserved_events: :censor }, 1)
   expect outline(firsts) == [(10, 1, 2)]
   expect_chances(firsts, [0.5, 1.0, 0.5])
   expect firsts.skipped_repeats == 1
@@ -60,9 +46,9 @@ test "an event after a censored one is a repeat, which doesn't make its subject 
 }
 
 test "an unobserved repeat is refused unless the design censors it" {
-  retired = Subject { periods: [Period { from: 1, through: 40 }], events: [10, 50] }
-  subjects = [retired, failing_at([])]
-  design = each(by_default, every_event)
+  retired = observed(through: 40, events: [10, 50])
+  subjects = [retired, observed()]
+  design = each(one_control, every_event)
   expect riskset.sample(subjects, design, 1) fails InvalidSubject {
     subject: 0,
     reason: :unobserved_event(50),
@@ -74,7 +60,7 @@ test "an unobserved repeat is refused unless the design censors it" {
 }
 
 test "subjects that fail together each have a first event, and aren't each other's controls" {
-  subjects = [failing_at([10]), failing_at([10]), failing_at([])]
+  subjects = [observed(events: [10]), observed(events: [10]), observed()]
   design = Design { controls_per_case: 2, repeat_events: each(Repeats.all) }
   sample = riskset.sample(subjects, design, 1)
   expect outline(sample) == [(10, 0, 1), (10, 1, 1)]
@@ -83,7 +69,7 @@ test "subjects that fail together each have a first event, and aren't each other
 }
 
 test "a subject that's a candidate only for a repeat has no chance unless that gets a set" {
-  north = Subject { ..failing_at([]), labels: ["north"] }
+  north = observed(labels: ["north"])
   subjects = [
     Subject { ..north, events: [10, 60] },
     north,
@@ -92,20 +78,20 @@ test "a subject that's a candidate only for a repeat has no chance unless that g
     Subject { ..north, periods: [] },
   ]
 
-  firsts = riskset.sample(subjects, Design { ..by_default, controls_per_case: 2 }, 1)
-  expect firsts.sets.map(set => set.controls) == [[1]] and firsts.sets[0].is_short
+  firsts = riskset.sample(subjects, Design { ..one_control, controls_per_case: 2 }, 1)
+  expect controls_of(firsts.sets) == [[1]] and firsts.sets[0].is_short
   expect firsts.subjects_without_chance == 3
 
   all = riskset.sample(subjects, Design { ..every_event, controls_per_case: 2 }, 1)
   expect outline(all) == [(10, 0, 1), (60, 0, 2)]
-  expect all.sets.map(set => set.controls) == [[1], [1, 3]]
+  expect controls_of(all.sets) == [[1], [1, 3]]
   expect all.sets.map(set => set.is_short) == [true, false]
   expect all.subjects_without_chance == 2
 }
 
 test "without events there are no repeats, and nobody has a chance" {
   size = each(0, 3)
-  sample = riskset.sample(List.filled(size, failing_at([])), each(by_default, every_event), 1)
+  sample = riskset.sample(List.filled(size, observed()), each(one_control, every_event), 1)
   expect sample.skipped_repeats == 0 and sample.subjects_without_chance == size
 }
 
@@ -125,12 +111,6 @@ test "a whole failure log gives the true ratio by default, and overstates it wit
     Subject { periods: [Period { from: 0, through: last }], events }
   })
 
-  expect 1.85 < estimated_ratio(riskset.sample(machines, by_default, 1)) < 2.15
+  expect 1.85 < estimated_ratio(riskset.sample(machines, one_control, 1)) < 2.15
   expect estimated_ratio(riskset.sample(machines, every_event, 1)) > 3.0
-}
-
-// With one control for each case, the usual estimate compares the two kinds of mixed pair.
-fn estimated_ratio(sample: Sample) -> F64 {
-  mixed = sample.sets.filter(set => set.controls[0] % 2 != set.case % 2)
-  F64(mixed.count(set => set.case % 2 == 1)) / F64(mixed.count(set => set.case % 2 == 0))
 }

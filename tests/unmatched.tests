@@ -1,29 +1,17 @@
 // Checks what each choice of design does with an event that has no candidates.
 
-import riskset { Change, Design, Period, Sample, Subject }
+import riskset { Change, Design, Subject }
+import ./helpers { dropped, observed, one_control, outline, weights }
 
-const dropping = Design { controls_per_case: 1, unmatched_events: :drop }
-
-fn subject_at(site: Str, take events: List<Int> = [], from: Int = 1) -> Subject {
-  Subject { periods: [Period { from, through: 100 }], events, labels: [site] }
-}
-
-// Returns the time, the case and the number of candidates of each set.
-fn outline(sample: Sample) -> List<(Int, Int, Int)> {
-  sample.sets.map(set => (set.time, Int(set.case), Int(set.candidates)))
-}
-
-// Returns the time and the subject of each dropped event.
-fn dropped(sample: Sample) -> List<(Int, Int)> {
-  sample.dropped_events.map(event => (event.time, Int(event.subject)))
-}
-
-fn weights(sample: Sample) -> List<(Int, F64)> {
-  sample.chosen.map(chosen => (Int(chosen.subject), chosen.weight))
-}
+const dropping = Design { ..one_control, unmatched_events: :drop }
 
 fn with_one_in_the_south() -> List<Subject> {
-  [subject_at("north", [10]), subject_at("south", [20]), subject_at("north"), subject_at("north")]
+  [
+    observed(events: [10], labels: ["north"]),
+    observed(events: [20], labels: ["south"]),
+    observed(labels: ["north"]),
+    observed(labels: ["north"]),
+  ]
 }
 
 test "a dropped event gets no set, and its subject has no chance and isn't examined" {
@@ -34,7 +22,7 @@ test "a dropped event gets no set, and its subject has no chance and isn't exami
 }
 
 test "by default an unmatched event gets a short set with no controls" {
-  sample = riskset.sample(with_one_in_the_south(), Design { controls_per_case: 1 }, each(0..5))
+  sample = riskset.sample(with_one_in_the_south(), one_control, each(0..5))
   expect outline(sample) == [(10, 0, 2), (20, 1, 0)] and sample.dropped_events.is_empty()
   expect sample.sets[1].is_short and sample.sets[1].controls.is_empty()
   expect sample.chances == [1.0, 1.0, 0.5, 0.5] and sample.subjects_without_chance == 0
@@ -42,7 +30,11 @@ test "by default an unmatched event gets a short set with no controls" {
 }
 
 test "a short set that has a control stays" {
-  subjects = [subject_at("north", [10]), subject_at("north"), subject_at("south", [5])]
+  subjects = [
+    observed(events: [10], labels: ["north"]),
+    observed(labels: ["north"]),
+    observed(events: [5], labels: ["south"]),
+  ]
   sample = riskset.sample(subjects, Design { ..dropping, controls_per_case: 3 }, 1)
   expect outline(sample) == [(10, 0, 1)] and dropped(sample) == [(5, 2)]
   expect sample.sets[0].is_short and sample.sets[0].controls == [1]
@@ -51,10 +43,10 @@ test "a short set that has a control stays" {
 
 test "dropped events are in order of time, and then of subject" {
   subjects = [
-    subject_at("north", [30]),
-    subject_at("north", [30]),
-    subject_at("south", [20]),
-    subject_at("north", from: 31),
+    observed(events: [30], labels: ["north"]),
+    observed(events: [30], labels: ["north"]),
+    observed(events: [20], labels: ["south"]),
+    observed(from: 31, labels: ["north"]),
   ]
 
   sample = riskset.sample(subjects, dropping, 1)
@@ -64,14 +56,14 @@ test "dropped events are in order of time, and then of subject" {
 }
 
 test "a repeat doesn't take the place of a dropped first event" {
-  subjects = [subject_at("north", [10, 60]), subject_at("north", from: 50)]
+  subjects = [observed(events: [10, 60], labels: ["north"]), observed(from: 50, labels: ["north"])]
   sample = riskset.sample(subjects, dropping, 1)
   expect sample.sets.is_empty() and dropped(sample) == [(10, 0)]
   expect sample.skipped_repeats == 1 and sample.subjects_without_chance == 2
 }
 
 test "each included repeat that's unmatched is dropped" {
-  subjects = [subject_at("north", [60, 10, 10]), subject_at("south")]
+  subjects = [observed(events: [60, 10, 10], labels: ["north"]), observed(labels: ["south"])]
   sample = riskset.sample(subjects, Design { ..dropping, repeat_events: :include }, 1)
   expect sample.sets.is_empty() and sample.skipped_repeats == 0
   expect dropped(sample) == [(10, 0), (10, 0), (60, 0)]
@@ -79,9 +71,12 @@ test "each included repeat that's unmatched is dropped" {
 
 test "a change can leave an event unmatched, and a censored event isn't listed as dropped" {
   subjects = [
-    subject_at("north", [150]),
-    Subject { ..subject_at("north", [40]), changes: [Change { time: 20, labels: ["south"] }] },
-    subject_at("north", [50]),
+    observed(events: [150], labels: ["north"]),
+    Subject {
+      ..observed(events: [40], labels: ["north"]),
+      changes: [Change { time: 20, labels: ["south"] }],
+    },
+    observed(events: [50], labels: ["north"]),
   ]
 
   sample = riskset.sample(subjects, Design { ..dropping, unobserved_events: :censor }, 1)
@@ -91,13 +86,20 @@ test "a change can leave an event unmatched, and a censored event isn't listed a
 }
 
 test "a dropped first event still ends its subject's time at risk" {
-  subjects = [subject_at("north", [10]), subject_at("north", [60], from: 50)]
+  subjects = [
+    observed(events: [10], labels: ["north"]),
+    observed(from: 50, events: [60], labels: ["north"]),
+  ]
   sample = riskset.sample(subjects, dropping, 1)
   expect sample.sets.is_empty() and dropped(sample) == [(10, 0), (60, 1)]
 }
 
 test "an earlier set's candidate keeps that chance when its event is dropped, and is listed if drawn" {
-  subjects = [subject_at("north", [10]), subject_at("north", [20]), subject_at("north", [20])]
+  subjects = [
+    observed(events: [10], labels: ["north"]),
+    observed(events: [20], labels: ["north"]),
+    observed(events: [20], labels: ["north"]),
+  ]
   samples = List.filled_by(20, seed => riskset.sample(subjects, dropping, seed))
   for sample in samples {
     expect outline(sample) == [(10, 0, 2)] and dropped(sample) == [(20, 1), (20, 2)]
@@ -109,7 +111,7 @@ test "an earlier set's candidate keeps that chance when its event is dropped, an
 }
 
 test "a subject with one event dropped is still a case if another gets a set" {
-  subjects = [subject_at("north", [10, 60]), subject_at("north", from: 50)]
+  subjects = [observed(events: [10, 60], labels: ["north"]), observed(from: 50, labels: ["north"])]
   sample = riskset.sample(subjects, Design { ..dropping, repeat_events: :include }, 1)
   expect outline(sample) == [(60, 0, 1)] and dropped(sample) == [(10, 0)]
   expect weights(sample) == [(0, 1.0), (1, 1.0)] and sample.subjects_without_chance == 0
