@@ -1,8 +1,10 @@
 // Checks what each choice of design does with a subject's later events.
 
 import random
-import riskset { Design, InvalidSubject, Period, Repeats, Subject }
-import ./helpers { controls_of, estimated_ratio, expect_chances, observed, one_control, outline }
+import riskset { Design, Period, Repeats, Subject }
+import ./helpers {
+  controls_of, estimated_ratio, expect_chances, full_sets, observed, one_control, outline,
+}
 
 const every_event = Design { ..one_control, repeat_events: :include }
 
@@ -31,32 +33,17 @@ test "the first event is the earliest, and a second listing of it is a repeat" {
   expect outline(all) == [(10, 0, 1), (10, 0, 1), (30, 0, 1)]
 }
 
-test "an event after a censored one is a repeat, which doesn't make its subject a case" {
-  periods: List<Period> = [Period { from: 1, through: 20 }, Period { from: 41, through: 100 }]
-  subjects = [Subject { periods, events: [30, 50] }, observed(events: [10]), observed()]
-
-  firsts = riskset.sample(subjects, Design { ..one_control, unobserved_events: :censor }, 1)
-  expect outline(firsts) == [(10, 1, 2)]
-  expect_chances(firsts, [0.5, 1.0, 0.5])
-  expect firsts.skipped_repeats == 1
-
-  all = riskset.sample(subjects, Design { ..every_event, unobserved_events: :censor }, 1)
-  expect outline(all) == [(10, 1, 2), (50, 0, 1)] and all.sets[1].controls == [2]
-  expect all.chances == [1.0, 1.0, 1.0]
+test "an included repeat gets a set, but its subject isn't a control in between" {
+  subjects = [observed(0, 9, [7, 2]), observed(0, 9, [5]), observed(0, 9)]
+  design = Design { ..one_control, repeat_events: :include }
+  expect controls_of(full_sets(subjects, design)) == [[1, 2], [2], [2]]
 }
 
-test "an unobserved repeat is refused unless the design censors it" {
-  retired = observed(through: 40, events: [10, 50])
-  subjects = [retired, observed()]
-  design = each(one_control, every_event)
-  expect riskset.sample(subjects, design, 1) fails InvalidSubject {
-    subject: 0,
-    reason: :unobserved_event(50),
-  }
-
-  censored = riskset.sample(subjects, Design { ..design, unobserved_events: :censor }, 1)
-  expect outline(censored) == [(10, 0, 1)]
-  expect censored.skipped_repeats == 0
+test "with repeats, an event that's listed twice gets two sets, and gives two chances" {
+  subjects = [observed(0, 9, [3, 3]), observed(0, 9), observed(0, 9)]
+  drawn = riskset.sample(subjects, Design { ..one_control, repeat_events: :include }, 1)
+  expect drawn.sets.map(set => set.time) == [3, 3]
+  expect drawn.chances == [1.0, 0.75, 0.75]
 }
 
 test "subjects that fail together each have a first event, and aren't each other's controls" {

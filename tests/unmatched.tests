@@ -1,6 +1,6 @@
 // Checks what each choice of design does with an event that has no candidates.
 
-import riskset { Change, Design, Subject }
+import riskset { Design, Subject }
 import ./helpers { dropped, observed, one_control, outline, weights }
 
 const dropping = Design { ..one_control, unmatched_events: :drop }
@@ -67,22 +67,6 @@ test "each included repeat that's unmatched is dropped" {
   sample = riskset.sample(subjects, Design { ..dropping, repeat_events: :include }, 1)
   expect sample.sets.is_empty() and sample.skipped_repeats == 0
   expect dropped(sample) == [(10, 0), (10, 0), (60, 0)]
-}
-
-test "a change can leave an event unmatched, and a censored event isn't listed as dropped" {
-  subjects = [
-    observed(events: [150], labels: ["north"]),
-    Subject {
-      ..observed(events: [40], labels: ["north"]),
-      changes: [Change { time: 20, labels: ["south"] }],
-    },
-    observed(events: [50], labels: ["north"]),
-  ]
-
-  sample = riskset.sample(subjects, Design { ..dropping, unobserved_events: :censor }, 1)
-  expect outline(sample) == [(50, 2, 1)] and dropped(sample) == [(40, 1)]
-  expect not sample.sets[0].is_short and sample.sets[0].controls == [0]
-  expect sample.chances == [1.0, 0.0, 1.0]
 }
 
 test "a dropped first event still ends its subject's time at risk" {

@@ -1,8 +1,15 @@
-// Checks that a study with at most one measure still gives the sample that it always has, so that
-// users can repeat it. If this fails, mend the package and not the numbers here.
+// Checks that a seed repeats its sample, so that users can repeat their studies.
 
 import random
 import riskset { Change, Design, Period, Sample, Subject }
+import ./helpers { observed }
+
+test "the seed decides the sample" {
+  subjects = List.filled_by(99, i => observed(0, 9, if i < 9 { [i] } else { [] }))
+  design = Design { controls_per_case: 2 }
+  expect riskset.sample(subjects, design, 1) == riskset.sample(subjects, design, 1)
+  expect riskset.sample(subjects, design, 1).sets != riskset.sample(subjects, design, 2).sets
+}
 
 // Half of the measures are 0, and some sites are too small to fill a leaf of the index.
 fn fleet(label_count: Size, measure_count: Size) -> List<Subject> {
@@ -40,6 +47,8 @@ fn fingerprint_of_study(label_count: Size, tolerance: riskset.Tolerance?) -> u64
   fingerprint(riskset.sample(fleet(label_count, tolerances.size), design, 7))
 }
 
+// A study with at most one measure has to give the sample that it always has. If this fails, mend
+// the package and not the numbers here.
 test fingerprint_of_study {
   0, none => 939579406386545019
   1, none => 18203505439244185001
