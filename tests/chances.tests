@@ -1,7 +1,9 @@
 // Checks the chances and weights that a sample reports. fairness.tests checks that they're true.
 
+import random
 import riskset { Chosen, Design, Repeats, Subject }
 import ./helpers { observed, one_control }
+import ./studies { random_study }
 
 test "a subject's chance grows with each draw that it's a candidate for" {
   // The first draw is one of 4, and the second is one of 2.
@@ -37,4 +39,16 @@ test "a history is listed once, however many sets it's in" {
     riskset.sample(subjects, Design { controls_per_case: 2, repeat_events: each(Repeats.all) }, 1)
   expect drawn.chosen.map(chosen => chosen.subject) == [0, 1, 3]
   expect drawn.chosen.all(chosen => chosen.weight == 1.0)
+}
+
+test "reordering the subjects doesn't change anyone's chance" (seed: u32, size: u8) {
+  var rng = random.new(seed)
+  (subjects, design) = random_study(edit rng, Size(size), each(Repeats.all))
+  var order = List.filled_by(subjects.size, position => position)
+  rng.shuffle(edit order)
+
+  chances = riskset.sample(subjects, design, 1).chances
+  for at, chance in riskset.sample(order.map(position => subjects[position]), design, 2).chances {
+    expect chance.is_near(chances[order[at]], 1e-12)
+  }
 }

@@ -1,8 +1,10 @@
 // Checks that a set matches on the traits that subjects had at its time.
 
 import random
-import riskset { Change, Design, InvalidSubject, Period, Sample, Subject }
+import riskset { Change, Design, InvalidSubject, Period, Repeats, Sample, Subject }
 import ./helpers { controls_of, estimated_ratio, full_sets, observed, one_control }
+import ./model { traits_then }
+import ./studies { changing_study }
 
 const two_controls = Design { controls_per_case: 2 }
 const basic = observed(labels: ["basic"])
@@ -143,6 +145,49 @@ test "changes can be at the first and last possible times" {
   ]
 
   expect controls_of(full_sets(subjects)) == [[2], [3]]
+}
+
+test "no later change has any say in a set's candidates" (seed: u32, size: u8) {
+  var rng = random.new(seed)
+  (subjects, design) = changing_study(edit rng, Size(size) / 2, each(Repeats.all))
+  today = rng.between(-5, 25)
+  known = subjects.map(subject => Subject {
+    ..subject,
+    changes: subject.changes.filter(change => change.time <= today),
+  })
+
+  expect full_sets(subjects, design).filter(set => set.time <= today)
+    == full_sets(known, design).filter(set => set.time <= today)
+}
+
+test "changes that only restate alter no set's candidates, and nobody's chance" (
+  seed: u32,
+  size: u8,
+) {
+  var rng = random.new(seed)
+  (subjects, design) = changing_study(edit rng, Size(size) / 2, each(Repeats.all))
+  restated = subjects.map(subject => Subject {
+    ..subject,
+    changes: subject.changes + List.filled_by(3, _ => traits_then(subject, rng.between(-8, 32))),
+  })
+
+  expect full_sets(restated, design) == full_sets(subjects, design)
+  chances = riskset.sample(subjects, design, 1).chances
+  for position, chance in riskset.sample(restated, design, 2).chances {
+    expect chance.is_near(chances[position], 1e-12)
+  }
+}
+
+test "the order in which changes are listed makes no difference to the sample" (
+  seed: u32,
+  size: u8,
+) {
+  var rng = random.new(seed)
+  (subjects, design) = changing_study(edit rng, Size(size) / 2, each(Repeats.all))
+  var shuffled = copy subjects
+  for edit subject in shuffled { rng.shuffle(edit subject.changes) }
+
+  expect riskset.sample(shuffled, design, seed) == riskset.sample(subjects, design, seed)
 }
 
 const last_day = 730

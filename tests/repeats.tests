@@ -1,10 +1,12 @@
 // Checks what each choice of design does with a subject's later events.
 
 import random
-import riskset { Design, Period, Repeats, Subject }
+import riskset { Design, Period, Repeats, Subject, Unmatched }
 import ./helpers {
   controls_of, estimated_ratio, expect_chances, full_sets, observed, one_control, outline,
 }
+import ./model { with_first_events_only }
+import ./studies { random_study }
 
 const every_event = Design { ..one_control, repeat_events: :include }
 
@@ -80,6 +82,22 @@ test "without events there are no repeats, and nobody has a chance" {
   size = each(0, 3)
   sample = riskset.sample(List.filled(size, observed()), each(one_control, every_event), 1)
   expect sample.skipped_repeats == 0 and sample.subjects_without_chance == size
+}
+
+test "skipping repeats is the same as listing only first events" (seed: u32, size: u8) {
+  var rng = random.new(seed)
+  var (subjects, design) = random_study(edit rng, Size(size), :skip)
+  design.unmatched_events = each(Unmatched.all)
+  whole_log = riskset.sample(subjects, design, seed)
+
+  // Where there are no repeats, the design's choice makes no difference.
+  either = Design { ..design, repeat_events: each(Repeats.all) }
+  firsts = riskset.sample(with_first_events_only(subjects), either, seed)
+  expect whole_log.sets == firsts.sets
+  expect whole_log.chosen == firsts.chosen
+  expect whole_log.chances == firsts.chances
+  expect whole_log.subjects_without_chance == firsts.subjects_without_chance
+  expect whole_log.dropped_events == firsts.dropped_events
 }
 
 // The other tests take the rule as given. This one asks whether it gives a sound study.

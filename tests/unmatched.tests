@@ -1,7 +1,9 @@
 // Checks what each choice of design does with an event that has no candidates.
 
-import riskset { Design, Subject }
+import random
+import riskset { Design, Repeats, Subject }
 import ./helpers { dropped, observed, one_control, outline, weights }
+import ./studies { changing_study }
 
 const dropping = Design { ..one_control, unmatched_events: :drop }
 
@@ -99,4 +101,21 @@ test "a subject with one event dropped is still a case if another gets a set" {
   sample = riskset.sample(subjects, Design { ..dropping, repeat_events: :include }, 1)
   expect outline(sample) == [(60, 0, 1)] and dropped(sample) == [(10, 0)]
   expect weights(sample) == [(0, 1.0), (1, 1.0)] and sample.subjects_without_chance == 0
+}
+
+test "dropping unmatched events leaves just the sets with controls that the seed gives" (
+  seed: u32,
+  size: u8,
+) {
+  var rng = random.new(seed)
+  (subjects, design) = changing_study(edit rng, Size(size), each(Repeats.all))
+  kept = riskset.sample(subjects, design, seed)
+  dropped = riskset.sample(subjects, Design { ..design, unmatched_events: :drop }, seed)
+  expect dropped.sets == kept.sets.filter(set => not set.controls.is_empty())
+  expect dropped.skipped_repeats == kept.skipped_repeats
+  for position, chance in dropped.chances {
+    if not dropped.dropped_events.any(event => event.subject == position) {
+      expect chance == kept.chances[position]
+    }
+  }
 }
