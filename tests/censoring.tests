@@ -95,3 +95,17 @@ test "a change can leave an event unmatched, and a censored event isn't listed a
   expect not sample.sets[0].is_short and sample.sets[0].controls == [0]
   expect sample.chances == [1.0, 0.0, 1.0]
 }
+
+test "each listed event has a set, or is dropped, skipped or censored" {
+  subjects = [
+    observed(events: [10, 10, 150], labels: ["south"]),
+    observed(events: [20], labels: ["north"]),
+    observed(events: [30], labels: ["north"]),
+  ]
+
+  sample = riskset.sample(subjects, Design { ..censoring, unmatched_events: :drop }, 1)
+  expect outline(sample) == [(20, 1, 1)] and controls_of(sample.sets) == [[2]]
+  expect dropped(sample) == [(10, 0), (30, 2)]
+  expect sample.skipped_repeats == 1 and sample.censored_events == 1
+  expect sample.chances == [0.0, 1.0, 1.0]
+}

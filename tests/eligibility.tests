@@ -1,7 +1,7 @@
 // Checks who can be a control: a subject that's at risk at the case's time, and that matches it.
 
 import riskset { Design, Period, Subject }
-import ./helpers { controls_of, full_sets, observed, one_control }
+import ./helpers { controls_of, full_sets, observed, one_control, outline }
 
 test "controls were under observation at the case's time" {
   away = Subject { periods: [Period { from: 0, through: 4 }, Period { from: 6, through: 9 }] }
@@ -27,6 +27,24 @@ test "subjects that fail at the same time aren't each other's controls" {
   expect controls_of(full_sets(subjects)) == [[2], [2]]
 }
 
+fn with_periods(spans: [(Int, Int)]) -> Subject {
+  Subject { periods: spans.map(((from, through)) => Period { from, through }) }
+}
+
+test "a subject counts once, whether its periods touch, overlap or last for one moment" {
+  subjects = [
+    observed(events: [50]),
+    observed(events: [51]),
+    with_periods([(1, 50), (51, 100)]),
+    with_periods([(1, 60), (40, 100), (40, 100)]),
+    observed(50, 50),
+  ]
+
+  sample = riskset.sample(subjects, one_control, 1)
+  expect outline(sample) == [(50, 0, 4), (51, 1, 2)]
+  expect sample.chances == [1.0, 1.0, 0.625, 0.625, 0.25]
+}
+
 test "events can be at the first and last possible times" {
   (first, last) = (Int.min_value(), Int.max_value())
   subjects = [observed(first, last, [last]), observed(first, last, [first]), observed(first, last)]
@@ -44,6 +62,14 @@ test "controls meet all of the matching rules" {
   ]
 
   expect controls_of(full_sets(subjects, Design { ..one_control, tolerances: [2, 1] })) == [[1]]
+}
+
+test "labels that differ by a capital or a space don't match" {
+  var subjects = ["north", "North", "north ", "north"].map(site => observed(labels: [site]))
+  subjects[0].events = [10]
+  sample = riskset.sample(subjects, Design { controls_per_case: 2 }, 1)
+  expect controls_of(sample.sets) == [[3]] and sample.sets[0].is_short
+  expect sample.subjects_without_chance == 2
 }
 
 test "subjects that share their measures each count as a candidate" {

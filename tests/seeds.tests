@@ -2,7 +2,7 @@
 
 import random
 import riskset { Change, Design, Period, Sample, Subject }
-import ./helpers { observed }
+import ./helpers { controls_of, observed, outline }
 
 test "the seed decides the sample" {
   subjects = List.filled_by(99, i => observed(0, 9, if i < 9 { [i] } else { [] }))
@@ -58,4 +58,20 @@ test fingerprint_of_study {
   1, 0    => 15232878243018952030
   1, 5    => 10310253735804275570
   2, 20   => 987930968825449295
+}
+
+test "a study with two measures that are mostly 0 gives its recorded sample" {
+  subjects = List.filled_by(
+    200,
+    i => observed(events: if i < 2 { [10 + i] } else { [] }, measures: [
+      if i % 5 == 0 { i % 7 } else { 0 },
+      if i % 4 == 1 { i % 3 } else { 0 },
+    ]),
+  )
+
+  sample = riskset.sample(subjects, Design { controls_per_case: 3, tolerances: [1, 1] }, 1)
+  expect outline(sample) == [(10, 0, 158), (11, 1, 170)] and sample.subjects_without_chance == 28
+
+  // These are no promise to users. A change that's meant to reorder the index may alter them.
+  expect controls_of(sample.sets) == [[118, 131, 158], [35, 94, 171]]
 }

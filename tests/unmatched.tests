@@ -1,7 +1,7 @@
 // Checks what each choice of design does with an event that has no candidates.
 
 import random
-import riskset { Design, Repeats, Subject }
+import riskset { Change, Design, Repeats, Subject }
 import ./helpers { dropped, observed, one_control, outline, weights }
 import ./studies { changing_study }
 
@@ -94,6 +94,20 @@ test "an earlier set's candidate keeps that chance when its event is dropped, an
   }
 
   expect Set.of(samples.map(sample => sample.sets[0].controls[0])).size == 2
+}
+
+test "a change that takes a measure past the tolerance can leave an event unmatched" {
+  north = observed(labels: ["north"], measures: [50])
+  move = Change { time: 20, labels: ["south"], measures: [50] }
+  subjects = [
+    Subject { ..north, events: [10] },
+    Subject { ..north, events: [40], changes: [move] },
+    Subject { ..north, measures: [55], changes: [Change { ..move, measures: [56] }] },
+  ]
+
+  sample = riskset.sample(subjects, Design { ..dropping, tolerances: [5] }, 1)
+  expect outline(sample) == [(10, 0, 2)] and dropped(sample) == [(40, 1)]
+  expect sample.chances == [1.0, 0.5, 0.5]
 }
 
 test "a subject with one event dropped is still a case if another gets a set" {
