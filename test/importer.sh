@@ -1,6 +1,9 @@
 #!/bin/sh
-# Checks that a program under `must not panic` can call the package. Our own proofs don't show that:
-# they can pass while a precondition that calls a function stops an importer's.
+# Checks two things that only a separate program shows.
+# - One under `must not panic` can call the package. Our own proofs can pass while a precondition
+#   that calls a function stops an importer's.
+# - A caller can leave out every field that has a default. So a new field needs one, and doesn't go
+#   in the program below.
 set -eu
 
 package=$PWD
@@ -14,31 +17,16 @@ rm -f src/main.tests
 cat > src/main.stet <<'END'
 must not panic
 
-import local/riskset { Design, MatchedSet, Sample, Subject }
+import local/riskset { Change, Design, MatchedSet, Sample, Subject }
 
 fn main() {
   _ = riskset.sample([], Design { controls_per_case: 1 }, 1)
 
-  // A program that was written before a sample had its counts still has to build.
-  _ = Sample { sets: [], chosen: [], chances: [] }
-
-  // So does one that was written before traits could change.
-  _ = Subject { periods: [], events: [], labels: [], measures: [] }
+  _ = Subject { periods: [] }
+  _ = Change { time: 0 }
+  _ = Design { controls_per_case: 1 }
   _ = MatchedSet { time: 0, case: 0, controls: [], candidates: 0, is_short: true }
-
-  // So does one that was written before unmatched events could be dropped.
-  _ = Design { controls_per_case: 1, tolerances: [], unobserved_events: :refuse, repeat_events: :skip }
-  _ = Sample { sets: [], chosen: [], chances: [], skipped_repeats: 0, subjects_without_chance: 0 }
-
-  // So does one that was written before censored events were counted.
-  _ = Sample {
-    sets: [],
-    chosen: [],
-    chances: [],
-    skipped_repeats: 0,
-    subjects_without_chance: 0,
-    dropped_events: [],
-  }
+  _ = Sample { sets: [], chosen: [], chances: [] }
 }
 END
 

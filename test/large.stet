@@ -2,36 +2,56 @@
 // each, and checks some of the sets and chances by brute force.
 
 import random
-import riskset { Change, Design, MatchedSet, Period, Repeats, Subject, Tolerance, Unmatched }
+import riskset {
+  Change, Design, MatchedSet, Period, Repeats, Sample, Subject, Tolerance, Unmatched,
+}
 
-// About one subject in twenty fails, and has this many events, which are listed latest first.
-fn population(
-  subject_count: Size,
-  label_values: Int,
-  measure_count: Size,
-  event_count: Size,
-) -> List<Subject> {
+// A study to make up and to sample from. About one subject in twenty fails.
+data Trial {
+  subject_count: Size = 1_000_000,
+  site_count: Int,
+  tolerances: List<Tolerance> = [],
+  events_per_failed_subject: Size = 1,
+  changes_per_subject: Size = 0,
+  repeat_events: Repeats = :skip,
+  unmatched_events: Unmatched = :keep,
+}
+
+fn Trial.design(self) -> Design {
+  Design {
+    controls_per_case: 5,
+    tolerances: @tolerances,
+    repeat_events: @repeat_events,
+    unmatched_events: @unmatched_events,
+  }
+}
+
+// Each subject's events are listed latest first.
+fn Trial.subjects(self) -> List<Subject> {
   var rng = random.new(1)
-  List.filled_by(subject_count, _ => {
+  var subjects = List.filled_by(@subject_count, _ => {
     from = rng.below(3000)
     through = from + rng.below(2000)
-    events = List.filled_by(event_count, i => max(through - 10 * i, from))
+    events = List.filled_by(@events_per_failed_subject, i => max(through - 10 * i, from))
     Subject {
       periods: [Period { from: from - 400, through: from - 100 }, Period { from, through }],
       events: if rng.below(20) == 0 { events } else { [] },
-      labels: ["site {rng.below(label_values)}"],
-      measures: List.filled_by(measure_count, _ => rng.below(1000)),
+      labels: ["site {rng.below(@site_count)}"],
+      measures: @tolerances.map(_ => rng.below(1000)),
     }
   })
+
+  @add_changes(edit subjects)
+  subjects
 }
 
 // Each subject's changes fall on different days, and are listed latest first.
-fn add_changes(edit subjects: [Subject], change_count: Size, label_values: Int) {
+fn Trial.add_changes(self, edit subjects: [Subject]) {
   var rng = random.new(2)
   for edit subject in subjects {
-    subject.changes = List.filled_by(change_count, i => Change {
+    subject.changes = List.filled_by(@changes_per_subject, i => Change {
       time: 4000 - 400 * i - rng.below(400),
-      labels: ["site {rng.below(label_values)}"],
+      labels: ["site {rng.below(@site_count)}"],
       measures: subject.measures.map(_ => rng.below(1000)),
     })
   }
@@ -77,74 +97,90 @@ fn true_chance(position: Size, sets: [MatchedSet], subjects: [Subject], design: 
   1.0 - missed
 }
 
-fn try_design(
-  label_values: Int,
-  tolerances: [Tolerance],
-  event_count: Size = 1,
-  repeat_events: Repeats = :skip,
-  subject_count: Size = 1_000_000,
-  change_count: Size = 0,
-  unmatched_events: Unmatched = :keep,
-) {
-  var subjects = population(subject_count, label_values, tolerances.size, event_count)
-  add_changes(edit subjects, change_count, label_values)
-  design = Design { controls_per_case: 5, tolerances, repeat_events, unmatched_events }
-  start = Clock.monotonic()
-  sample = riskset.sample(subjects, design, 1)
-  elapsed = Clock.monotonic() - start
-  name = "{label_values} sites, tolerances {tolerances}, {change_count} changes each"
-  Console.print(
-    "{name}: {sample.sets.size} sets, {sample.dropped_events.size} dropped, in {elapsed}"
-  )
-
+fn check_event_counts(sample: Sample, subjects: [Subject], trial: Trial) {
   failed = subjects.count(subject => not subject.events.is_empty())
-  skipped = if repeat_events is :skip { failed * (event_count - 1) } else { 0 }
+  listed = failed * trial.events_per_failed_subject
+  skipped = if trial.repeat_events is :skip { listed - failed } else { 0 }
   due = sample.sets.size + sample.dropped_events.size
-  if sample.skipped_repeats != skipped or due != failed * event_count - skipped {
+  if sample.skipped_repeats != skipped or due != listed - skipped {
     panic("{failed} failed, but {due} were due a set and {sample.skipped_repeats} were repeats")
   }
+}
 
+fn check_sets(sample: Sample, subjects: [Subject], design: Design) {
   for at in 0..sample.sets.size by 5000 {
     if not is_right(sample.sets[at], subjects, design) { panic("set {at} is wrong") }
   }
+}
 
+fn check_dropped_events(sample: Sample, subjects: [Subject], design: Design) {
   for at in 0..sample.dropped_events.size by 200 {
     event = sample.dropped_events[at]
-    if unmatched_events is :keep
-        or subjects.any(
-          subject => is_candidate(subject, subjects[event.subject], event.time, design)
-        ) {
+    case = subjects[event.subject]
+    if design.unmatched_events is :keep
+        or subjects.any(subject => is_candidate(subject, case, event.time, design)) {
       panic("{event} shouldn't have been dropped")
     }
   }
 
-  if unmatched_events is :drop and sample.sets.any(set => set.controls.is_empty()) {
+  if design.unmatched_events is :drop and sample.sets.any(set => set.controls.is_empty()) {
     panic("a set without controls wasn't dropped")
   }
+}
 
-  for position in 0..subject_count by subject_count / 50 {
-    (chance, expected) =
-      (sample.chances[position], true_chance(position, sample.sets, subjects, design))
+fn check_chances(sample: Sample, subjects: [Subject], design: Design) {
+  for position in 0..subjects.size by subjects.size / 50 {
+    chance = sample.chances[position]
+    expected = true_chance(position, sample.sets, subjects, design)
     if not chance.is_near(expected, 1e-10) {
       panic("subject {position} has {chance}, not {expected}")
     }
   }
+}
 
-  // The weights of those chosen should add up to about the number that could have been.
+// The weights of those chosen should add up to about the number that could have been.
+fn check_weights(sample: Sample, subjects: [Subject]) {
   represented = sample.chosen.sum(chosen => chosen.weight)
-  eligible = F64(subject_count - sample.subjects_without_chance)
+  eligible = F64(subjects.size - sample.subjects_without_chance)
   if (represented / eligible - 1.0).abs() > 0.02 { panic("{represented} stand for {eligible}") }
 }
 
-fn main() {
-  try_design(1, [])
-  for unmatched_events in Unmatched.all {
-    try_design(100_000, [], unmatched_events: unmatched_events)
-  }
+fn timed_sample(name: Str, subjects: [Subject], design: Design) -> Sample {
+  start = Clock.monotonic()
+  sample = riskset.sample(subjects, design, 1)
+  elapsed = Clock.monotonic() - start
+  Console.print(
+    "{name}: {sample.sets.size} sets, {sample.dropped_events.size} dropped, in {elapsed}"
+  )
 
-  try_design(20, [50])
-  try_design(1, [100, 100])
-  try_design(20, [100, 100, 100])
-  for repeat_events in Repeats.all { try_design(20, [50], event_count: 3, repeat_events) }
-  try_design(20, [50], subject_count: 200_000, change_count: 10)
+  sample
+}
+
+fn Trial.run(self) {
+  (subjects, design) = (@subjects(), @design())
+  name = "{@site_count} sites, tolerances {@tolerances}, {@changes_per_subject} changes each"
+  sample = timed_sample(name, subjects, design)
+
+  check_event_counts(sample, subjects, self)
+  check_sets(sample, subjects, design)
+  check_dropped_events(sample, subjects, design)
+  check_chances(sample, subjects, design)
+  check_weights(sample, subjects)
+}
+
+fn main() {
+  typical = Trial { site_count: 20, tolerances: [50] }
+  trials = [
+    Trial { site_count: 1 },
+    Trial { site_count: 100_000, unmatched_events: :keep },
+    Trial { site_count: 100_000, unmatched_events: :drop },
+    typical,
+    Trial { site_count: 1, tolerances: [100, 100] },
+    Trial { site_count: 20, tolerances: [100, 100, 100] },
+    Trial { ..typical, events_per_failed_subject: 3, repeat_events: :skip },
+    Trial { ..typical, events_per_failed_subject: 3, repeat_events: :include },
+    Trial { ..typical, subject_count: 200_000, changes_per_subject: 10 },
+  ]
+
+  for trial in trials { trial.run() }
 }
