@@ -13,12 +13,25 @@ import ./tally { Tally }
 const leaf_size = 32
 const max_slots = Size.largest()
 
-// A node with more levels below it than `halving_levels` keeps a large tie together, however uneven
-// that makes its sides. Any other is cut in the middle, which brings the longest list down to
-// leaves before the levels run out.
-const halving_levels = 48
-const max_levels = halving_levels + 64
+// A cut beside a tie may take only a few points off a node, and each level sorts the rest again. So
+// a branch gets only this many of those cuts. It's a trade between the times to build and to
+// search, and leaves room for a cut on each of dozens of measures.
+const max_cuts_beside_ties = 64
+
+// This many cuts in the middle bring the longest possible list, of 2^48 points, down to leaves.
+const max_cuts_in_the_middle = 48
+
+// The limit on the tree's depth, which keeps its recursions from running out of stack.
+const max_levels = max_cuts_beside_ties + max_cuts_in_the_middle
 type Levels = Int where 0 <= it <= max_levels
+
+// How to cut a node in two.
+type Cutting =
+  // Make the sides equal, even if that goes through a tie.
+  | in_the_middle
+  // Keep a large tie together, however uneven that makes the sides. This holds the number of such
+  // cuts that the branch has left, after which it's cut in the middle.
+  | beside_ties(Size)
 
 // The slots `from..to`.
 pub data Run { from: Size, to: Size }
@@ -41,12 +54,11 @@ pub type Index {
 data Point { profile: Size, coordinates: List<Int> }
 
 // `extents` bounds the coordinates of the points in `run`, on each axis.
-type Node { run: Run, extents: List<Extent>, levels: Levels, halves: Box<Halves>? }
+type Node { run: Run, extents: List<Extent>, levels: Levels, children: Box<Children>? }
   // This limits the depth of a search.
-  where if halves is some(both) { both.left.levels < levels and both.right.levels < levels }
+  where if children is some(both) { both.left.levels < levels and both.right.levels < levels }
 
-// These needn't be the same size.
-data Halves { left: Node, right: Node }
+data Children { left: Node, right: Node }
 data Extent { low: Int, high: Int }
 
 fn Run.size(self) -> Int { @to - @from }
@@ -71,10 +83,8 @@ pub fn Index.new(profiles: [Profile], measure_tolerances: [Tolerance]) -> Index 
   tolerances.extend(measure_tolerances)
   spec unarranged = points
 
-  // The tree's order decides which controls a seed draws. With at most one measure, ties cost
-  // nothing, and users rely on that order to repeat their studies.
-  levels = if measure_tolerances.size <= 1 { halving_levels } else { max_levels }
-  root = arrange(edit points, 0, tolerances, levels)
+  root =
+    arrange(edit points, 0, tolerances, Cutting.at_the_root(measure_tolerances.size), max_levels)
   columns = List.filled_by(tolerances.size, axis => points.map(point => point.coordinates[axis]))
   proof columns_are_bounded(root, points, columns)
   order = points.map(point => point.profile)
@@ -117,8 +127,30 @@ fn points_of(profiles: [Profile]) -> List<Point> {
   points
 }
 
-// Puts the points in the tree's order, and returns the tree. Their slots begin at `from`.
-fn arrange(edit points: [Point], from: Size, tolerances: [Tolerance], levels: Levels) -> Node {
+// The tree's order decides which controls a seed draws. With at most one measure, ties cost
+// nothing, and users rely on that order to repeat their studies.
+fn Cutting.at_the_root(measure_count: Size) -> Cutting {
+  if measure_count <= 1 { :in_the_middle } else { :beside_ties(max_cuts_beside_ties) }
+}
+
+// Returns how to cut the children of a node that was cut this way.
+fn Cutting.next(self) -> Cutting {
+  if self is :beside_ties(cuts_left) and cuts_left > 1 {
+    :beside_ties(cuts_left - 1)
+  } else {
+    :in_the_middle
+  }
+}
+
+// Puts the points in the tree's order, and returns a tree with at most `levels` levels below its
+// root. Their slots begin at `from`.
+fn arrange(
+  edit points: [Point],
+  from: Size,
+  tolerances: [Tolerance],
+  cutting: Cutting,
+  levels: Levels,
+) -> Node {
   proved require from + points.size <= max_slots
   proved require every point in points { point.coordinates.size == tolerances.size }
   decreases levels
@@ -128,25 +160,30 @@ fn arrange(edit points: [Point], from: Size, tolerances: [Tolerance], levels: Le
 
   run = Run { from, to: from + points.size }
   extents = List.filled_by(tolerances.size, axis => extent_of(points, axis))
-  axis = widest_axis(extents, tolerances) else return Node { run, extents, levels, halves: none }
+  axis = widest_axis(extents, tolerances) else return Node { run, extents, levels, children: none }
 
-  // Halving cuts through ties, so first put like points side by side. Later sorts are stable.
-  if levels == halving_levels + 1 { points.sort_with((a, b) => a.coordinates < b.coordinates) }
+  // If the cuts below will start to go through ties, first put like points side by side. Later
+  // sorts are stable.
+  next = cutting.next()
+  if cutting is :beside_ties(_) and next is :in_the_middle {
+    points.sort_with((a, b) => a.coordinates < b.coordinates)
+  }
 
   // Leaves are sorted too, so that matches on a single measure are never scattered.
   points.sort_by_int(point => point.coordinates[axis])
-  if points.size <= leaf_size or levels == 0 { return Node { run, extents, levels, halves: none } }
+  if points.size <= leaf_size or levels == 0 {
+    return Node { run, extents, levels, children: none }
+  }
 
-  cut = if levels > halving_levels {
-    cut_beside_ties(points, axis, tolerances[axis])
-  } else {
-    points.size / 2
+  cut = match cutting {
+    :in_the_middle => points.size / 2
+    :beside_ties(_) => cut_beside_ties(points, axis, tolerances[axis])
   }
 
   // allow(deep-input): The levels are limited.
-  left = arrange(edit points[..cut], from, tolerances, levels - 1)
-  right = arrange(edit points[cut..], from + cut, tolerances, levels - 1)
-  Node { run, extents, levels, halves: Box.of(Halves { left, right }) }
+  left = arrange(edit points[..cut], from, tolerances, next, levels - 1)
+  right = arrange(edit points[cut..], from + cut, tolerances, next, levels - 1)
+  Node { run, extents, levels, children: Box.of(Children { left, right }) }
 }
 
 // Returns a cut near the middle of points that are sorted on this axis, and aren't all the same on
@@ -222,9 +259,9 @@ fn Index.search(self, node: Node, center: [Int], at_risk: Tally, edit runs: List
     :inside => add_run(edit runs, node.run)
     // Without this, each case would pay for all the subjects that have left or are yet to come.
     :partial if at_risk.is_zero_between(node.run.from, node.run.to) => {}
-    :partial => if node.halves is some(halves) {
-      @search(halves.left, center, at_risk, edit runs)
-      @search(halves.right, center, at_risk, edit runs)
+    :partial => if node.children is some(children) {
+      @search(children.left, center, at_risk, edit runs)
+      @search(children.right, center, at_risk, edit runs)
     } else {
       @search_leaf(node.run, center, at_risk, edit runs)
     }

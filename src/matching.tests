@@ -120,10 +120,10 @@ fn tied_subjects(edit rng: Rng, measure_count: Size) -> List<Subject> {
 
 fn Node.nodes_searched(self, center: [Int], tolerances: [Tolerance]) -> Int {
   if overlap(@extents, center, tolerances) is not :partial { return 1 }
-  halves = @halves else return 1
+  children = @children else return 1
   1
-    + halves.left.nodes_searched(center, tolerances)
-    + halves.right.nodes_searched(center, tolerances)
+    + children.left.nodes_searched(center, tolerances)
+    + children.right.nodes_searched(center, tolerances)
 }
 
 // Returns how many nodes it takes to match all of the cases. Unlike a time, that's the same on any

@@ -38,8 +38,8 @@ spec fn stands_for(point: Point, profiles: [Profile]) -> Bool {
         + profiles[point.profile].traits.measures
 }
 
-spec fn is_split(run: Run, halves: Halves) -> Bool {
-  (left, right) = (halves.left.run, halves.right.run)
+spec fn is_split(run: Run, children: Children) -> Bool {
+  (left, right) = (children.left.run, children.right.run)
   left.from == run.from
     and left.to == right.from
     and right.to == run.to
@@ -59,12 +59,12 @@ spec fn bounds_points(node: Node, points: [Point], axis_count: Int) -> Bool {
   if node.run.to != node.run.from + points.size or node.extents.size != axis_count { return false }
   is_bounded = are_within(points, node.extents)
 
-  halves = node.halves else return is_bounded
-  middle = halves.left.run.to - node.run.from
+  children = node.children else return is_bounded
+  middle = children.left.run.to - node.run.from
   is_bounded
-    and is_split(node.run, halves.value)
-    and bounds_points(halves.left, points[..middle], axis_count)
-    and bounds_points(halves.right, points[middle..], axis_count)
+    and is_split(node.run, children.value)
+    and bounds_points(children.left, points[..middle], axis_count)
+    and bounds_points(children.right, points[middle..], axis_count)
 }
 
 // The same, for the columns of all the points.
@@ -76,11 +76,11 @@ spec fn bounds_columns(node: Node, columns: [List<Int>]) -> Bool {
     }
   }
 
-  halves = node.halves else return is_bounded
+  children = node.children else return is_bounded
   is_bounded
-    and is_split(node.run, halves.value)
-    and bounds_columns(halves.left, columns)
-    and bounds_columns(halves.right, columns)
+    and is_split(node.run, children.value)
+    and bounds_columns(children.left, columns)
+    and bounds_columns(children.right, columns)
 }
 
 proof fn columns_are_bounded(node: Node, points: [Point], columns: [List<Int>]) {
@@ -93,8 +93,8 @@ proof fn columns_are_bounded(node: Node, points: [Point], columns: [List<Int>]) 
 
   claim bounds_columns(node, columns)
 
-  if node.halves is some(halves) {
-    columns_are_bounded(halves.left, points, columns)
-    columns_are_bounded(halves.right, points, columns)
+  if node.children is some(children) {
+    columns_are_bounded(children.left, points, columns)
+    columns_are_bounded(children.right, points, columns)
   }
 }

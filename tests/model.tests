@@ -132,7 +132,7 @@ test "studies with changes that need deep trees agree with the model" {
   expect_agreement(subjects, design, 1)
 }
 
-// With 150 measures, the tree is deep enough that it goes back to halving.
+// With 150 measures, the tree is deep enough that it goes back to cutting in the middle.
 test "studies whose measures are mostly 0 agree with the model" {
   var rng = random.new(each(0..3))
   measure_count = each(2, 6, 150)
