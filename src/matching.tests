@@ -118,12 +118,12 @@ fn tied_subjects(edit rng: Rng, measure_count: Size) -> List<Subject> {
   })
 }
 
-fn Node.nodes_searched(self, center: [Int], tolerances: [Tolerance]) -> Int {
-  if overlap(@extents, center, tolerances) is not :partial { return 1 }
-  children = @children else return 1
+fn nodes_searched(node: Node, center: [Int], tolerances: [Tolerance]) -> Int {
+  if overlap(node.extents, center, tolerances) is not :partial { return 1 }
+  children = node.children else return 1
   1
-    + children.left.nodes_searched(center, tolerances)
-    + children.right.nodes_searched(center, tolerances)
+    + nodes_searched(children.left, center, tolerances)
+    + nodes_searched(children.right, center, tolerances)
 }
 
 // Returns how many nodes it takes to match all of the cases. Unlike a time, that's the same on any
@@ -133,7 +133,7 @@ fn work_to_match(cases: [Subject], subjects: [Subject], tolerances: [Tolerance])
   cases.sum(case => {
     position = subjects.find(case) else panic("every case is a subject")
     slot = index.order.find(position) else panic("every subject has a slot")
-    index.root.nodes_searched(index.columns.map(column => column[slot]), index.tolerances)
+    nodes_searched(index.root, index.columns.map(column => column[slot]), index.tolerances)
   })
 }
 

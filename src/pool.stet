@@ -2,7 +2,7 @@
 
 import random { Rng }
 import ./lottery
-import ./matching { Run, are_ordered, covers }
+import ./runs { Run, are_ordered, covers }
 import ./tally { Tally }
 
 // `ends[i]` is the number of candidates in `runs[..=i]`, and `size` is the number in all.

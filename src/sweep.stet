@@ -2,10 +2,10 @@
 // slot each subject is in, and of each subject's chance of having been drawn so far.
 
 import ./chance { all_are_chances, either, gains_through_other, has_gained, is_chance }
-import ./matching { Run, are_ordered, covers }
 import ./odds { Odds, levels, levels_are_few }
 import ./pool { are_flags, is_member }
 import ./profile { start_of_time }
+import ./runs { Run, are_ordered, covers }
 import ./tally { Tally }
 import ./timeline { Boundary, Move, is_chronological, steps_through }
 

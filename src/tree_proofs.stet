@@ -1,31 +1,6 @@
 // What makes the k-d tree sound.
 
-part of matching
-
-spec fn Index.is_within(self, slot: Int, center: [Int]) -> Bool {
-  every axis, tolerance in @tolerances {
-    axis < center.size
-      and 0 <= slot < @order.size
-      and -tolerance <= @columns[axis][slot] - center[axis] <= tolerance
-  }
-}
-
-// Whether, of the slots at risk, `after` has those of `before` and the matches in `run`.
-spec fn Index.adds_matches(
-  self,
-  before: [Run],
-  after: [Run],
-  run: Run,
-  center: [Int],
-  counts: [Int],
-) -> Bool {
-  every slot, count in counts {
-    if count > 0 {
-      covers(after, slot)
-        == (covers(before, slot) or (run.from <= slot < run.to and @is_within(slot, center)))
-    }
-  }
-}
+part of tree
 
 spec fn first_with(profiles: [Profile], labels: [Text]) -> Int {
   profiles.find_where(profile => profile.traits.labels == labels) else -1
@@ -68,7 +43,7 @@ spec fn bounds_points(node: Node, points: [Point], axis_count: Int) -> Bool {
 }
 
 // The same, for the columns of all the points.
-spec fn bounds_columns(node: Node, columns: [List<Int>]) -> Bool {
+pub spec fn bounds_columns(node: Node, columns: [List<Int>]) -> Bool {
   if node.run.from > node.run.to or node.extents.size != columns.size { return false }
   is_bounded = every axis, extent in node.extents {
     node.run.to <= columns[axis].size and every slot in node.run.from..node.run.to {
@@ -83,7 +58,7 @@ spec fn bounds_columns(node: Node, columns: [List<Int>]) -> Bool {
     and bounds_columns(children.right, columns)
 }
 
-proof fn columns_are_bounded(node: Node, points: [Point], columns: [List<Int>]) {
+pub proof fn columns_are_bounded(node: Node, points: [Point], columns: [List<Int>]) {
   require node.run.from <= node.run.to <= points.size
   require bounds_points(node, points[node.run.from..node.run.to], columns.size)
   require every axis, column in columns {
