@@ -9,6 +9,7 @@ part src/riskset_proofs
 
 import random
 import ./src/chance { has_gained, is_chance, scaling_keeps_error }
+import ./src/events { Case, are_by_time_then_subject, are_the_cases }
 import ./src/matching { Index, is_ordering }
 import ./src/odds { levels, levels_are_few }
 import ./src/pool { Pool, is_member, members_before }
@@ -18,8 +19,8 @@ import ./src/rules {
   is_match, is_usable, sets_due_at, traits_at,
 }
 import ./src/study
-import ./src/sweep { Sweep }
-import ./src/timeline { Case, Move, count_cases }
+import ./src/sweep { Move, Sweep }
+import ./src/timeline
 
 pub type Period = study.Period
 pub type Subject = study.Subject
@@ -100,11 +101,13 @@ pub fn sample(subjects: [Subject], design: Design, seed: Int) -> Sample fails In
 
   // The sets are those that were drawn, less any that are dropped.
   claim if succeeds {
+    drawn =
+      draw_sets(events.classify(subjects, design.repeat_events).cases, subjects, design, seed).sets
     result.sets
       == if design.unmatched_events is :drop {
-        draw_sets(subjects, design, seed).0.filter(set => set.candidates > 0)
+        drawn.filter(set => set.candidates > 0)
       } else {
-        draw_sets(subjects, design, seed).0
+        drawn
       }
   }
 
@@ -166,7 +169,8 @@ pub fn sample(subjects: [Subject], design: Design, seed: Int) -> Sample fails In
   }
 
   study.validate(subjects, design)
-  var (sets, control_chances, skipped_repeats) = draw_sets(subjects, design, seed)
+  listed = events.classify(subjects, design.repeat_events)
+  var Draws { sets, control_chances } = draw_sets(listed.cases, subjects, design, seed)
   spec drawn = sets
   proof only_first_events_have_sets(drawn, subjects, design)
 
@@ -184,36 +188,30 @@ pub fn sample(subjects: [Subject], design: Design, seed: Int) -> Sample fails In
   chosen = chosen_in(sets, chances)
   proof those_without_a_chance_are_left_out(chances, sets, subjects, design)
   subjects_without_chance = chances.count(chance => chance == 0.0)
-  censored_events = timeline.count_censored(subjects)
   Sample {
     sets,
     chosen,
     chances,
-    skipped_repeats,
+    skipped_repeats: listed.skipped_repeats,
     subjects_without_chance,
     dropped_events,
-    censored_events,
+    censored_events: listed.censored,
   }
 }
 
-// Returns a set for every event that's due one, even if it has no candidates, each subject's chance
-// of being a control, and the number of skipped repeats.
-fn draw_sets(
-  subjects: [Subject],
-  design: Design,
-  seed: Int,
-) -> (List<MatchedSet>, List<F64>, Size) {
+// `control_chances` has each subject's chance of being a control in at least one of the sets.
+data Draws { sets: List<MatchedSet>, control_chances: List<F64> }
+
+// Draws a set for every case, even one that has no candidates.
+fn draw_sets(cases: [Case], subjects: [Subject], design: Design, seed: Int) -> Draws {
   proved require every subject in subjects { is_usable(subject, subjects[0], design) }
-  spec drawn = result.0
-  spec chances = result.1
-  spec skipped = result.2
-  claim has_the_events_due(drawn, [], subjects, design)
-  claim every set in drawn { follows_the_rules(set, subjects, design) }
-  claim are_in_order(drawn)
-  claim drawn.size + skipped == count_observed_events(subjects)
-  claim if design.repeat_events is :include { skipped == 0 }
-  claim chances.size == subjects.size and every subject, chance in chances {
-    follows_the_formula(chance, subject, drawn, subjects, design)
+  proved require are_the_cases(cases, subjects, design.repeat_events)
+  claim result.sets.size == cases.size and has_the_events_due(result.sets, [], subjects, design)
+  claim every set in result.sets { follows_the_rules(set, subjects, design) }
+  claim are_in_order(result.sets)
+  claim result.control_chances.size == subjects.size
+  claim every subject, chance in result.control_chances {
+    follows_the_formula(chance, subject, result.sets, subjects, design)
   }
 
   profiles = profiles_of(subjects)
@@ -221,7 +219,6 @@ fn draw_sets(
   proof ordering_is_complete(index.order, profiles.size)
   moves = moves_of(profiles, inverse(index.order))
   prove every at, move in moves { index.order[move.slot] == at }
-  (cases, skipped_repeats) = timeline.cases(subjects, design.repeat_events)
 
   var sweep = Sweep.new(timeline.boundaries(subjects), moves, subjects.size)
   var rng = random.new(seed), sets = List<MatchedSet>()
@@ -287,7 +284,7 @@ fn draw_sets(
     sets.push(set)
   }
 
-  (sets, sweep.finish(), skipped_repeats)
+  Draws { sets, control_chances: sweep.finish() }
 }
 
 // Dropping leaves exactly the sets with controls that the same seed gives otherwise.
@@ -477,20 +474,11 @@ spec fn has_the_events_due(
 }
 
 spec fn are_in_order(sets: [MatchedSet]) -> Bool {
-  every i in 0..sets.size {
-    every j in 0..i {
-      sets[j].time < sets[i].time or (sets[j].time == sets[i].time and sets[j].case <= sets[i].case)
-    }
-  }
+  are_by_time_then_subject(sets, set => Case { time: set.time, subject: set.case })
 }
 
 spec fn are_dropped_in_order(dropped: [DroppedEvent]) -> Bool {
-  every i in 0..dropped.size {
-    every j in 0..i {
-      dropped[j].time < dropped[i].time
-        or (dropped[j].time == dropped[i].time and dropped[j].subject <= dropped[i].subject)
-    }
-  }
+  are_by_time_then_subject(dropped, event => Case { time: event.time, subject: event.subject })
 }
 
 spec fn are_first_events(sets: [MatchedSet], subjects: [Subject]) -> Bool {

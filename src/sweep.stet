@@ -7,7 +7,10 @@ import ./pool { are_flags, is_member }
 import ./profile { start_of_time }
 import ./runs { Run, are_ordered, covers }
 import ./tally { Tally }
-import ./timeline { Boundary, Move, is_chronological, steps_through }
+import ./timeline { Boundary, is_chronological, steps_through }
+
+// From `time` until its next move, the subject is in this slot of the index.
+pub data Move { time: Int, subject: Size, slot: Size }
 
 pub type Sweep {
   pub readonly boundaries: List<Boundary>,

@@ -1,114 +1,12 @@
-// Turns the subjects' histories into the lists that a sweep through time follows.
+// Turns the subjects' histories into the times at which each begins and ends being at risk.
 
-import ./rules {
-  count_observed_events, count_unobserved_events, has_forward_periods, is_at_risk, is_event_free,
-  is_observed, sets_due_at,
-}
-import ./study { Period, Repeats, Subject }
-
-// An observed event that needs controls.
-pub data Case { time: Int, subject: Size }
+import ./rules { has_forward_periods, is_at_risk, is_event_free }
+import ./study { Period, Subject }
 
 // At `time`, the subject begins (a step of 1) or has ended (-1) a stretch at risk. Since periods
 // may overlap, it's at risk whenever its steps so far add up to more than 0.
 pub data Boundary { time: Int, subject: Size, step: Step }
 type Step = Int where -1 <= it <= 1
-
-// From `time` until its next move, the subject is in this slot of the index.
-pub data Move { time: Int, subject: Size, slot: Size }
-
-// Returns the cases in order of time, and then of subject, and the number of observed repeats that
-// were skipped.
-pub fn cases(subjects: [Subject], repeat_events: Repeats) -> (List<Case>, Size) {
-  spec found = result.0
-  claim every i in 0..found.size {
-    every j in 0..i {
-      found[j].time < found[i].time
-        or (found[j].time == found[i].time and found[j].subject <= found[i].subject)
-    }
-  }
-
-  claim every case in found {
-    case.subject < subjects.size and subjects[case.subject].events.has(case.time)
-  }
-
-  claim every position, subject in subjects {
-    every time: Int {
-      count_cases(found, position, time) == sets_due_at(subject, time, repeat_events)
-    }
-  }
-
-  claim found.size + result.1 == count_observed_events(subjects)
-  claim if repeat_events is :include { result.1 == 0 }
-
-  // The skipped times are listed since a list's size can't overflow, as a bare count might.
-  var all = List<Case>(), skipped = List<Int>()
-  for position, subject in subjects {
-    invariant every case in all {
-      case.subject < position and subjects[case.subject].events.has(case.time)
-    }
-
-    invariant are_by_subject(all)
-
-    // The subjects so far have all of their cases, and the rest have none.
-    invariant every each in 0..subjects.size {
-      every time: Int {
-        count_cases(all, each, time)
-          == if each < position { sets_due_at(subjects[each], time, repeat_events) } else { 0 }
-      }
-    }
-
-    spec before = all
-    was_observed = subject.observed_flags()
-
-    // This is a position and not a time, since a second listing of the earliest time is a repeat.
-    first = subject.events.find_min_by(time => time)
-    for at, time in subject.events {
-      invariant every each in 0..subjects.size {
-        every when: Int {
-          count_cases(all, each, when)
-            == count_cases(before, each, when)
-              + if each == position and is_observed(subject, when) {
-                match repeat_events {
-                  :skip => Int(first is some(i) and i < at and subject.events[i] == when)
-                  :include => subject.events[..at].count(event => event == when)
-                }
-              } else {
-                0
-              }
-        }
-      }
-
-      if not was_observed[at] { continue }
-      if first == at or repeat_events is :include {
-        all.push(Case { time, subject: position })
-      } else {
-        skipped.push(time)
-      }
-    }
-  }
-
-  all.sort_by_int(case => case.time)
-  (all, skipped.size)
-}
-
-// Returns the number of listed events that are outside all of their subject's periods.
-pub fn count_censored(subjects: [Subject]) -> Size {
-  claim result == count_unobserved_events(subjects)
-
-  // As in `cases`, a list's size can't overflow.
-  var censored = List<Int>()
-  for position, subject in subjects {
-    invariant censored.size == count_unobserved_events(subjects[..position])
-
-    was_observed = subject.observed_flags()
-    for at, time in subject.events {
-      if not was_observed[at] { censored.push(time) }
-    }
-  }
-
-  censored.size
-}
 
 // Returns the boundaries in order of time.
 pub fn boundaries(subjects: [Subject]) -> List<Boundary> {
@@ -176,16 +74,6 @@ fn add_boundaries(edit all: List<Boundary>, subject: Subject, position: Size) {
 }
 
 // The claims above are written in these terms.
-
-pub spec fn count_cases(all: [Case], subject: Int, time: Int) -> Int {
-  all.count(case => case.subject == subject and case.time == time)
-}
-
-spec fn are_by_subject(all: [Case]) -> Bool {
-  every i in 0..all.size {
-    every j in 0..i { all[j].subject <= all[i].subject }
-  }
-}
 
 pub spec fn is_chronological(all: [Boundary]) -> Bool {
   every i in 0..all.size {

@@ -28,10 +28,3 @@ test "a period can cover all of time" {
   expect times_at_risk(Subject { periods }).size == 13
   expect times_at_risk(Subject { periods, events: [Int.min_value()] }).is_empty()
 }
-
-test "with repeats, each observed event is a case, in order of time and then of subject" {
-  periods: List<Period> = [period(0, 9)]
-  subjects = [Subject { periods, events: [8, 3, 11] }, Subject { periods, events: [3, 1] }]
-  (all, _) = cases(subjects, :include)
-  expect all.map(case => (case.time, Int(case.subject))) == [(1, 1), (3, 0), (3, 1), (8, 0)]
-}
