@@ -11,7 +11,7 @@ import random
 import ./src/chance { has_gained, is_chance, scaling_keeps_error }
 import ./src/events { Case, are_by_time_then_subject, are_the_cases }
 import ./src/matching { Index, is_ordering }
-import ./src/odds { levels, levels_are_few }
+import ./src/slot_chances { layer_count, layers_are_few }
 import ./src/pool { Pool, is_member, members_before }
 import ./src/profile { Profile, are_profiles_of, profiles_of }
 import ./src/rules {
@@ -268,11 +268,11 @@ fn draw_sets(cases: [Case], subjects: [Subject], design: Design, seed: Int) -> D
     prove every subject in 0..subjects.size {
       follows_the_formula(sweep.chance_of(subject), subject, sets + [set], subjects, design)
     } by {
-      levels_are_few(profiles.size)
+      layers_are_few(profiles.size)
       formula_takes_a_set(
         before.chance_of(subject),
         sweep.chance_of(subject),
-        levels(profiles.size) + 1,
+        layer_count(profiles.size) + 1,
         subject,
         sets,
         set,

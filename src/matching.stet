@@ -5,7 +5,7 @@
 
 import ./profile { Profile }
 import ./rules { is_match }
-import ./runs { Run, add_run, are_ordered, covers }
+import ./runs { Run, add_run, are_ordered, is_in_a_run }
 import ./study { Tolerance }
 import ./tally { Tally }
 import ./tree { Extent, Node, bounds_columns, columns_are_bounded, points_of }
@@ -60,7 +60,7 @@ pub fn Index.matches(self, slot: Size, at_risk: Tally) -> List<Run> {
   proved require at_risk.counts.size == @order.size
   claim are_ordered(result, @order.size)
   claim every other in 0..@order.size {
-    if at_risk.counts[other] > 0 { covers(result, other) == @are_near(other, slot) }
+    if at_risk.counts[other] > 0 { is_in_a_run(result, other) == @are_near(other, slot) }
   }
 
   var runs = List<Run>()
@@ -205,8 +205,8 @@ spec fn Index.adds_matches(
 ) -> Bool {
   every slot, count in counts {
     if count > 0 {
-      covers(after, slot)
-        == (covers(before, slot) or (run.from <= slot < run.to and @is_within(slot, center)))
+      is_in_a_run(after, slot)
+        == (is_in_a_run(before, slot) or (run.from <= slot < run.to and @is_within(slot, center)))
     }
   }
 }

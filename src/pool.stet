@@ -2,7 +2,7 @@
 
 import random { Rng }
 import ./lottery
-import ./runs { Run, are_ordered, covers }
+import ./runs { Run, are_ordered, is_in_a_run }
 import ./tally { Tally }
 
 // `ends[i]` is the number of candidates in `runs[..=i]`, and `size` is the number in all.
@@ -60,7 +60,7 @@ pub spec fn are_flags(counts: [Int]) -> Bool {
 }
 
 pub spec fn is_member(runs: [Run], flags: [Int], slot: Int) -> Bool {
-  0 <= slot < flags.size and flags[slot] == 1 and covers(runs, slot)
+  0 <= slot < flags.size and flags[slot] == 1 and is_in_a_run(runs, slot)
 }
 
 pub spec fn members_before(runs: [Run], flags: [Int], to: Int) -> Int {

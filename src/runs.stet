@@ -10,7 +10,7 @@ pub fn add_run(edit runs: List<Run>, run: Run) {
   proved require are_ordered(runs, run.from) and run.from <= run.to
   claim are_ordered(runs, run.to)
   claim every slot: Int {
-    covers(runs, slot) == (covers(old runs, slot) or run.from <= slot < run.to)
+    is_in_a_run(runs, slot) == (is_in_a_run(old runs, slot) or run.from <= slot < run.to)
   }
 
   if edit runs.last() is some(last) and last.to == run.from {
@@ -22,7 +22,7 @@ pub fn add_run(edit runs: List<Run>, run: Run) {
 
 // The claims above are written in these terms.
 
-pub spec fn covers(runs: [Run], slot: Int) -> Bool {
+pub spec fn is_in_a_run(runs: [Run], slot: Int) -> Bool {
   any run in runs { run.from <= slot < run.to }
 }
 

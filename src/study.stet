@@ -91,8 +91,8 @@ pub fn Subject.observed_flags(self) -> List<Bool> {
 }
 
 fn has_time(periods: [Period], time: Int) -> Bool {
-  proved require are_in_order(periods)
-  claim result == covers(periods, time)
+  proved require are_sorted_by_both_ends(periods)
+  claim result == is_in_a_period(periods, time)
 
   next = periods.partition_point(period => period.through < time)
   next < periods.size and periods[next].from <= time
@@ -101,14 +101,18 @@ fn has_time(periods: [Period], time: Int) -> Bool {
 // Sorts the periods, and drops each that lies inside an earlier one. So the rest cover the same
 // times, and their ends are in order too.
 fn outermost(periods: [Period]) -> List<Period> {
-  claim are_in_order(result)
-  claim every time: Int { covers(result, time) == covers(periods, time) }
+  claim are_sorted_by_both_ends(result)
+  claim every time: Int {
+    is_in_a_period(result, time) == is_in_a_period(periods, time)
+  }
 
   by_start = periods.sorted_by(period => period.from)
   var kept = List<Period>()
   for at, period in by_start {
     invariant every each in kept { at > 0 and each.from <= by_start[at - 1].from }
-    invariant every time: Int { covers(kept, time) == covers(by_start[..at], time) }
+    invariant every time: Int {
+      is_in_a_period(kept, time) == is_in_a_period(by_start[..at], time)
+    }
 
     if kept.last() is some(last) and period.through <= last.through { continue }
     kept.push(period)
@@ -117,11 +121,11 @@ fn outermost(periods: [Period]) -> List<Period> {
   kept
 }
 
-spec fn covers(periods: [Period], time: Int) -> Bool {
+spec fn is_in_a_period(periods: [Period], time: Int) -> Bool {
   any period in periods { period.from <= time <= period.through }
 }
 
-spec fn are_in_order(periods: [Period]) -> Bool {
+spec fn are_sorted_by_both_ends(periods: [Period]) -> Bool {
   every i in 0..periods.size {
     every j in 0..i {
       periods[j].from <= periods[i].from and periods[j].through <= periods[i].through

@@ -2,10 +2,10 @@
 // slot each subject is in, and of each subject's chance of having been drawn so far.
 
 import ./chance { all_are_chances, either, gains_through_other, has_gained, is_chance }
-import ./odds { Odds, levels, levels_are_few }
+import ./slot_chances { SlotChances, layer_count, layers_are_few }
 import ./pool { are_flags, is_member }
 import ./profile { start_of_time }
-import ./runs { Run, are_ordered, covers }
+import ./runs { Run, are_ordered, is_in_a_run }
 import ./tally { Tally }
 import ./timeline { Boundary, is_chronological, steps_through }
 
@@ -27,14 +27,14 @@ pub type Sweep {
   // Counts 1 for each slot that now holds a subject at risk, and 0 for the rest.
   pub readonly at_risk: Tally,
   // A draw gives its chance to whole runs, even to the slots that count 0. So a subject's recent
-  // odds are settled at each of its boundaries and moves, and are kept only if it was at risk.
-  recent_odds: Odds,
+  // chances are settled at each of its boundaries and moves, and are kept only if it was at risk.
+  recent_chances: SlotChances,
   settled_chances: List<F64>,
 }
   claim is_chronological(@boundaries) and @done <= @boundaries.size
   claim are_moves_for(@moves, @latest.size) and @latest.size <= @moved <= @moves.size
   claim @open_periods.size == @latest.size and @settled_chances.size == @latest.size
-  claim @at_risk.counts.size == @moves.size and @recent_odds.size() == @moves.size
+  claim @at_risk.counts.size == @moves.size and @recent_chances.size() == @moves.size
   claim all_are_chances(@settled_chances) and are_flags(@at_risk.counts)
   claim every boundary in @boundaries { boundary.subject < @latest.size }
   claim every open in @open_periods { -@done <= open <= @done }
@@ -68,7 +68,7 @@ pub fn Sweep.new(
     latest: List.filled_by(subject_count, subject => subject),
     open_periods: List.filled(subject_count, 0),
     at_risk: Tally.new(slot_count),
-    recent_odds: Odds.new(slot_count),
+    recent_chances: SlotChances.new(slot_count),
     settled_chances: List.filled(subject_count, 0.0),
   }
 }
@@ -114,8 +114,8 @@ fn Sweep.apply_move(edit self) {
   vacated = @slot_of(move.subject)
   @settle(move.subject)
 
-  // The odds that the new slot gathered while it was empty belong to nobody.
-  _ = @recent_odds.collect(move.slot)
+  // The chances that the new slot gathered while it was empty belong to nobody.
+  _ = @recent_chances.collect(move.slot)
   count = @at_risk.counts[vacated]
   @at_risk.add(vacated, -count)
   @at_risk.add(move.slot, count)
@@ -146,32 +146,32 @@ pub fn Sweep.slot_of(self, subject: Size) -> Size {
 // Records that each subject at risk in these runs has just had this chance of being drawn.
 pub fn Sweep.record_draw(edit self, runs: [Run], chance: F64) {
   proved require are_ordered(runs, @at_risk.counts.size) and is_chance(chance)
-  claim identical(self, Sweep { ..old self, recent_odds: @recent_odds })
+  claim identical(self, Sweep { ..old self, recent_chances: @recent_chances })
   claim every subject, at in @latest {
     (before, after) = ((old self).chance_of(subject), @chance_of(subject))
     if is_member(runs, @at_risk.counts, @moves[at].slot) {
-      has_gained(before, chance, after, levels(@at_risk.counts.size) + 1)
+      has_gained(before, chance, after, layer_count(@at_risk.counts.size) + 1)
     } else {
       identical(after, before)
     }
   }
 
-  spec start = @recent_odds
+  spec start = @recent_chances
   for at, run in runs {
     invariant every slot in 0..start.size() {
-      if covers(runs[..at], slot) {
+      if is_in_a_run(runs[..at], slot) {
         has_gained(
           start.chance_of(slot),
           chance,
-          @recent_odds.chance_of(slot),
-          levels(start.size()),
+          @recent_chances.chance_of(slot),
+          layer_count(start.size()),
         )
       } else {
-        identical(@recent_odds.chance_of(slot), start.chance_of(slot))
+        identical(@recent_chances.chance_of(slot), start.chance_of(slot))
       }
     }
 
-    @recent_odds.add(run.from, run.to, chance)
+    @recent_chances.add(run.from, run.to, chance)
   }
 
   prove every subject, at in @latest {
@@ -180,7 +180,7 @@ pub fn Sweep.record_draw(edit self, runs: [Run], chance: F64) {
         (old self).chance_of(subject),
         chance,
         @chance_of(subject),
-        levels(@at_risk.counts.size) + 1,
+        layer_count(@at_risk.counts.size) + 1,
       )
     }
   } by {
@@ -189,8 +189,8 @@ pub fn Sweep.record_draw(edit self, runs: [Run], chance: F64) {
       @settled_chances[subject],
       start.chance_of(slot),
       chance,
-      @recent_odds.chance_of(slot),
-      levels(start.size()),
+      @recent_chances.chance_of(slot),
+      layer_count(start.size()),
     )
   }
 }
@@ -213,14 +213,15 @@ pub fn Sweep.finish(take self) -> List<F64> {
 
 fn Sweep.settle(edit self, subject: Size) {
   proved require subject < @latest.size
-  claim @has_the_chances_of(old self) and identical(@recent_odds.chance_of(@slot_of(subject)), 0.0)
+  claim @has_the_chances_of(old self)
+    and identical(@recent_chances.chance_of(@slot_of(subject)), 0.0)
   claim identical(
     @settled_chances,
     (old @settled_chances).with_item_at(subject, @chance_of(subject)),
   )
 
   slot = @slot_of(subject)
-  recent = @recent_odds.collect(slot)
+  recent = @recent_chances.collect(slot)
   if @at_risk.counts[slot] == 1 {
     @settled_chances[subject] = either(@settled_chances[subject], recent)
   }
@@ -232,7 +233,11 @@ pub spec fn Sweep.chance_of(self, subject: Int) -> F64 {
 
   settled = @settled_chances.get(subject) else return 0.0
   slot = @moves[@latest[subject]].slot
-  if @at_risk.counts[slot] == 1 { either(settled, @recent_odds.chance_of(slot)) } else { settled }
+  if @at_risk.counts[slot] == 1 {
+    either(settled, @recent_chances.chance_of(slot))
+  } else {
+    settled
+  }
 }
 
 pub spec fn Sweep.has_the_chances_of(self, other: Sweep) -> Bool {
