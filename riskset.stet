@@ -8,7 +8,8 @@ must not panic
 part src/riskset_proofs
 
 import random
-import ./src/chance { has_gained, is_chance, scaling_keeps_error }
+import ./src/chance { is_chance }
+import ./src/rounding { draw_error, error_grows_by_a_draw, has_gained, operation_error }
 import ./src/events { Case, are_by_time_then_subject, are_the_cases }
 import ./src/matching { Index, is_ordering }
 import ./src/slot_chances { layer_count, layers_are_few }
@@ -551,8 +552,8 @@ spec fn are_the_chances(
   }
 }
 
-// The chance is 0 just if the subject was never a candidate. Rounding can move it by 1e-13 for each
-// time that it was one.
+// The chance is 0 just if the subject was never a candidate. Rounding can move it by `draw_error`
+// for each time that it was one.
 spec fn follows_the_formula(
   chance: F64,
   subject: Int,
@@ -565,7 +566,7 @@ spec fn follows_the_formula(
   is_chance(chance)
     and (chance > 0.0) == (draws > 0)
     and (1.0 - chance - chance_of_being_missed(subject, sets, subjects, design)).abs()
-      <= F64(draws) * 1e-13
+      <= F64(draws) * draw_error
 }
 
 spec fn was_a_candidate(
@@ -593,6 +594,7 @@ spec fn chance_of_being_missed(
   missed * (1.0 - F64(set.controls.size) / F64(set.candidates))
 }
 
+// The weight is finite, since no chance but 0 is below 1e-17.
 spec fn has_its_weight(chosen: Chosen, chances: [F64]) -> Bool {
   chances.get(chosen.subject) is some(chance)
     and chance > 0.0

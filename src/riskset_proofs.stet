@@ -193,7 +193,7 @@ proof fn formula_takes_a_set(
   design: Design,
 ) {
   require follows_the_formula(before, subject, sets, subjects, design), is_chance(after)
-  require steps <= 15, sets.size < Size.max_items()
+  require sets.size < Size.max_items()
   require if was_a_candidate(subject, set, subjects, design) {
     1 <= set.controls.size <= set.candidates
       and has_gained(before, F64(set.controls.size) / F64(set.candidates), after, steps)
@@ -209,29 +209,9 @@ proof fn formula_takes_a_set(
     missed = chance_of_being_missed(subject, sets, subjects, design)
     now_missed = chance_of_being_missed(subject, sets + [set], subjects, design)
     prove 0.0 < share <= 1.0
-    prove (now_missed - missed * (1.0 - share)).abs() <= 1e-15
+    prove (now_missed - missed * (1.0 - share)).abs() <= operation_error
     error_grows_by_a_draw(before, share, after, steps, missed, now_missed, draws)
   }
-}
-
-proof fn error_grows_by_a_draw(
-  before: F64,
-  share: F64,
-  after: F64,
-  steps: Int,
-  missed: F64,
-  now_missed: F64,
-  draws: Int,
-) {
-  require 0.0 <= before <= 1.0, 0.0 <= share <= 1.0, 0.0 <= after <= 1.0
-  require 0.0 <= missed <= 1.0, 0.0 <= now_missed <= 1.0, 0 <= draws < Size.max_items()
-  require has_gained(before, share, after, steps), steps <= 15
-  require (now_missed - missed * (1.0 - share)).abs() <= 1e-15
-  require (1.0 - before - missed).abs() <= F64(draws) * 1e-13
-  claim (1.0 - after - now_missed).abs() <= F64(draws + 1) * 1e-13
-
-  // Multiplying by 1 - share can't enlarge the error so far.
-  scaling_keeps_error(1.0 - before, missed, 1.0 - share, F64(draws) * 1e-13)
 }
 
 proof fn only_first_events_have_sets(sets: [MatchedSet], subjects: [Subject], design: Design) {

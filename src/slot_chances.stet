@@ -1,9 +1,8 @@
 // Gathers the chances that a row of slots gets from independent draws. Giving a chance to a whole
 // stretch of the row takes logarithmic time.
 
-import ./chance {
-  all_are_chances, either, gains_directly, gains_through_other, has_gained, is_chance,
-}
+import ./chance { all_are_chances, either, is_chance }
+import ./rounding { gains_directly, gains_through_other, has_gained, max_layers }
 
 const block_size = 16
 
@@ -107,7 +106,7 @@ pub spec fn layer_count(size: Int) -> Int {
 
 pub proof fn layers_are_few(size: Int) {
   require size <= Size.largest()
-  claim layer_count(size) <= 14
+  claim layer_count(size) <= max_layers
 }
 
 // A slot gets its new chance either directly or from its block, and never both ways.

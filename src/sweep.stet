@@ -1,11 +1,12 @@
 // Moves forward through time, and keeps track of who is under observation and event-free, of which
 // slot each subject is in, and of each subject's chance of having been drawn so far.
 
-import ./chance { all_are_chances, either, gains_through_other, has_gained, is_chance }
-import ./slot_chances { SlotChances, layer_count, layers_are_few }
+import ./chance { all_are_chances, either, is_chance }
 import ./pool { are_flags, is_member }
 import ./profile { start_of_time }
+import ./rounding { gains_through_other, has_gained }
 import ./runs { Run, are_ordered, is_in_a_run }
+import ./slot_chances { SlotChances, layer_count, layers_are_few }
 import ./tally { Tally }
 import ./timeline { Boundary, is_chronological, steps_through }
 
