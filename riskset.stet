@@ -10,6 +10,7 @@ part src/riskset_proofs
 import random
 import ./src/chance { is_chance }
 import ./src/rounding { draw_error, error_grows_by_a_draw, has_gained, operation_error }
+import ./src/dropping { drop_unmatched, formula_ignores_unmatched }
 import ./src/events { Case, are_by_time_then_subject, are_the_cases }
 import ./src/matching { Index, is_ordering }
 import ./src/slot_chances { layer_count, layers_are_few }
@@ -17,7 +18,7 @@ import ./src/pool { Pool, is_member, members_before }
 import ./src/profile { Profile, are_profiles_of, profiles_of }
 import ./src/promises {
   are_dropped_in_order, are_first_events, are_in_order, are_the_chances, chance_of_being_missed,
-  count_candidates, count_dropped, count_sets, events_of, follows_the_formula, follows_the_rules,
+  count_candidates, count_dropped, count_sets, follows_the_formula, follows_the_rules,
   has_every_candidate, has_its_weight, has_the_events_due, is_a_case, is_ascending, is_candidate,
   is_in_a_set, is_left_out, is_unmatched, lists_everyone_once, was_a_candidate,
 }
@@ -28,6 +29,10 @@ import ./src/rules {
 import ./src/study
 import ./src/sweep { Move, Sweep }
 import ./src/timeline
+import ./src/weights {
+  chosen_in, only_those_with_a_chance_are_in_sets, overall_chances,
+  those_without_a_chance_are_left_out,
+}
 
 // What you supply. src/study.stet describes each field.
 pub type Subject = study.Subject
@@ -315,37 +320,6 @@ pub proof fn dropping_alters_no_draw(subjects: [Subject], design: Design, seed: 
   }
 }
 
-// Removes the sets that had no candidates, and returns their events.
-fn drop_unmatched(edit sets: List<MatchedSet>) -> List<DroppedEvent> {
-  claim sets == (old sets).filter(set => set.candidates > 0)
-  claim result == events_of((old sets).filter(set => set.candidates == 0))
-  claim sets.size + result.size == old sets.size
-  claim every subject: Int {
-    every time: Int {
-      count_sets(sets, subject, time) + count_dropped(result, subject, time)
-        == count_sets(old sets, subject, time)
-    }
-  }
-
-  proof each_set_stays_or_is_dropped(sets)
-
-  unmatched = sets.filter(set => set.candidates == 0)
-  sets.retain(set => set.candidates > 0)
-  unmatched.map(set => DroppedEvent { time: set.time, subject: set.case })
-}
-
-// Returns each subject's chance of being chosen, from its chance of being a control.
-fn overall_chances(take chances: List<F64>, sets: [MatchedSet]) -> List<F64> {
-  proved require every set in sets { set.case < chances.size }
-  claim result.size == old chances.size and every subject, chance in result {
-    identical(chance, if is_a_case(sets, subject) { 1.0 } else { (old chances)[subject] })
-  }
-
-  for set in sets { chances[set.case] = 1.0 }
-
-  chances
-}
-
 // Returns the subjects in these slots, in order of position.
 fn subjects_in(slots: [Size], order: [Size], profiles: [Profile]) -> List<Size> {
   proved require every slot in slots { slot < order.size and order[slot] < profiles.size }
@@ -361,42 +335,6 @@ fn subjects_in(slots: [Size], order: [Size], profiles: [Profile]) -> List<Size> 
   }
 
   slots.map(slot => profiles[order[slot]].subject).sorted()
-}
-
-fn chosen_in(sets: [MatchedSet], chances: [F64]) -> List<Chosen> {
-  proved require every set in sets {
-    set.case < chances.size and every control in set.controls { control < chances.size }
-  }
-
-  proved require every subject, chance in chances {
-    if is_in_a_set(sets, subject) { is_chance(chance) and chance > 0.0 }
-  }
-
-  claim lists_everyone_once(result, sets, chances.size)
-  claim every each in result { has_its_weight(each, chances) }
-
-  var is_chosen = List.filled(chances.size, false), chosen = List<Chosen>()
-  for at, set in sets {
-    invariant every subject, flag in is_chosen { flag == is_in_a_set(sets[..at], subject) }
-
-    is_chosen[set.case] = true
-    for done, control in set.controls {
-      invariant every subject, flag in is_chosen {
-        flag
-          == (is_in_a_set(sets[..at], subject)
-            or subject == set.case
-            or any each in set.controls[..done] { each == subject })
-      }
-
-      is_chosen[control] = true
-    }
-  }
-
-  for subject, chance in chances {
-    if is_chosen[subject] { chosen.push(Chosen { subject, weight: 1.0 / chance }) }
-  }
-
-  chosen
 }
 
 // Returns, for each profile, the move that takes its subject to its slot.

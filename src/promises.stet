@@ -85,10 +85,6 @@ pub spec fn is_unmatched(event: DroppedEvent, subjects: [Subject], design: Desig
   event.subject < subjects.size and count_candidates(subjects, design, case) == 0
 }
 
-pub spec fn events_of(sets: [MatchedSet]) -> [DroppedEvent] {
-  sets.map(set => DroppedEvent { time: set.time, subject: set.case })
-}
-
 pub spec fn count_dropped(dropped: [DroppedEvent], subject: Int, time: Int) -> Int {
   dropped.count(event => event.subject == subject and event.time == time)
 }

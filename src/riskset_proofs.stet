@@ -226,86 +226,3 @@ proof fn only_first_events_have_sets(sets: [MatchedSet], subjects: [Subject], de
     }
   }
 }
-
-proof fn each_set_stays_or_is_dropped(sets: [MatchedSet]) {
-  claim sets.filter(set => set.candidates > 0).size + sets.filter(set => set.candidates == 0).size
-    == sets.size
-  decreases sets.size
-
-  if sets.size > 0 { each_set_stays_or_is_dropped(sets[..sets.size - 1]) }
-}
-
-// A set without candidates adds nothing to anyone's chance of being a control.
-proof fn formula_ignores_unmatched(
-  chance: F64,
-  subject: Int,
-  sets: [MatchedSet],
-  subjects: [Subject],
-  design: Design,
-) {
-  require sets.size <= Size.max_items(),
-    follows_the_formula(chance, subject, sets, subjects, design)
-  require every set in sets { follows_the_rules(set, subjects, design) }
-  claim follows_the_formula(
-    chance,
-    subject,
-    sets.filter(set => set.candidates > 0),
-    subjects,
-    design,
-  )
-
-  product_ignores_unmatched(subject, sets, subjects, design)
-}
-
-proof fn product_ignores_unmatched(
-  subject: Int,
-  sets: [MatchedSet],
-  subjects: [Subject],
-  design: Design,
-) {
-  require every set in sets {
-    if was_a_candidate(subject, set, subjects, design) { set.candidates > 0 }
-  }
-
-  spec matched = sets.filter(set => set.candidates > 0)
-  claim identical(
-    chance_of_being_missed(subject, matched, subjects, design),
-    chance_of_being_missed(subject, sets, subjects, design),
-  )
-  claim matched.count(set => was_a_candidate(subject, set, subjects, design))
-    == sets.count(set => was_a_candidate(subject, set, subjects, design))
-
-  decreases sets.size
-
-  if sets.size > 0 {
-    product_ignores_unmatched(subject, sets[..sets.size - 1], subjects, design)
-  }
-}
-
-proof fn only_those_with_a_chance_are_in_sets(
-  chances: [F64],
-  sets: [MatchedSet],
-  subjects: [Subject],
-  design: Design,
-) {
-  require sets.size <= Size.max_items(), are_the_chances(chances, sets, subjects, design)
-  require every set in sets { follows_the_rules(set, subjects, design) }
-  claim every subject, chance in chances {
-    if is_in_a_set(sets, subject) { is_chance(chance) and chance > 0.0 }
-  }
-}
-
-proof fn those_without_a_chance_are_left_out(
-  chances: [F64],
-  sets: [MatchedSet],
-  subjects: [Subject],
-  design: Design,
-) {
-  require sets.size <= Size.max_items(), are_the_chances(chances, sets, subjects, design)
-  claim chances.count(chance => chance == 0.0)
-    == range_list(0, subjects.size).count(subject => is_left_out(subject, sets, subjects, design))
-
-  prove every subject, chance in chances {
-    (chance == 0.0) == is_left_out(subject, sets, subjects, design)
-  }
-}
