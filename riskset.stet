@@ -5,30 +5,16 @@ pub module
 
 must not panic
 
-part src/riskset_proofs
-
-import random
-import ./src/chance { is_chance }
-import ./src/rounding { draw_error, error_grows_by_a_draw, has_gained, operation_error }
+import ./src/drawing { Draws, draw_sets, only_first_events_have_sets }
 import ./src/dropping { drop_unmatched, formula_ignores_unmatched }
-import ./src/events { Case, are_by_time_then_subject, are_the_cases }
-import ./src/matching { Index, is_ordering }
-import ./src/slot_chances { layer_count, layers_are_few }
-import ./src/pool { Pool, is_member, members_before }
-import ./src/profile { Profile, are_profiles_of, profiles_of }
+import ./src/events
 import ./src/promises {
-  are_dropped_in_order, are_first_events, are_in_order, are_the_chances, chance_of_being_missed,
-  count_candidates, count_dropped, count_sets, follows_the_formula, follows_the_rules,
-  has_every_candidate, has_its_weight, has_the_events_due, is_a_case, is_ascending, is_candidate,
-  is_in_a_set, is_left_out, is_unmatched, lists_everyone_once, was_a_candidate,
+  are_dropped_in_order, are_first_events, are_in_order, are_the_chances, follows_the_formula,
+  follows_the_rules, has_its_weight, has_the_events_due, is_left_out, is_unmatched,
+  lists_everyone_once,
 }
-import ./src/rules {
-  count_observed_events, count_unobserved_events, is_at_risk, is_event_free, is_first_problem,
-  is_match, is_usable, sets_due_at, traits_at,
-}
+import ./src/rules { count_observed_events, count_unobserved_events, is_first_problem, is_usable }
 import ./src/study
-import ./src/sweep { Move, Sweep }
-import ./src/timeline
 import ./src/weights {
   chosen_in, only_those_with_a_chance_are_in_sets, overall_chances,
   those_without_a_chance_are_left_out,
@@ -217,94 +203,6 @@ pub fn sample(subjects: [Subject], design: Design, seed: Int) -> Sample fails In
   }
 }
 
-// `control_chances` has each subject's chance of being a control in at least one of the sets.
-data Draws { sets: List<MatchedSet>, control_chances: List<F64> }
-
-// Draws a set for every case, even one that has no candidates.
-fn draw_sets(cases: [Case], subjects: [Subject], design: Design, seed: Int) -> Draws {
-  proved require every subject in subjects { is_usable(subject, subjects[0], design) }
-  proved require are_the_cases(cases, subjects, design.repeat_events)
-  claim result.sets.size == cases.size and has_the_events_due(result.sets, [], subjects, design)
-  claim every set in result.sets { follows_the_rules(set, subjects, design) }
-  claim are_in_order(result.sets)
-  claim result.control_chances.size == subjects.size
-  claim every subject, chance in result.control_chances {
-    follows_the_formula(chance, subject, result.sets, subjects, design)
-  }
-
-  profiles = profiles_of(subjects)
-  index = Index.new(profiles, design.tolerances)
-  proof ordering_is_complete(index.order, profiles.size)
-  moves = moves_of(profiles, inverse(index.order))
-  prove every at, move in moves { index.order[move.slot] == at }
-
-  var sweep = Sweep.new(timeline.boundaries(subjects), moves, subjects.size)
-  var rng = random.new(seed), sets = List<MatchedSet>()
-  for at, case in cases {
-    invariant at == cases.size or not sweep.is_past(cases[at].time)
-    invariant sets.size == at
-      and every i, set in sets { set.case == cases[i].subject and set.time == cases[i].time }
-    invariant every subject in 0..subjects.size {
-      follows_the_formula(sweep.chance_of(subject), subject, sets, subjects, design)
-    }
-
-    // The case's own event has ended its risk by now, so it isn't among its candidates.
-    sweep.advance_to(case.time)
-    proof latest_profiles_are_current(sweep.latest, profiles, subjects, design, case.time)
-    pool = Pool.new(index.matches(sweep.slot_of(case.subject), sweep.at_risk), sweep.at_risk)
-    prove every slot, held in index.order {
-      is_member(pool.runs, sweep.at_risk.counts, slot)
-        == (sweep.latest[profiles[held].subject] == held
-          and is_candidate(subjects, design, case, profiles[held].subject))
-    }
-
-    proof pool_has_the_candidates(
-      pool, sweep.at_risk.counts, index.order, sweep.latest, profiles, subjects, design, case,
-    )
-
-    slots = pool.draw(edit rng, min(design.controls_per_case, pool.size), sweep.at_risk)
-    traits = profiles[sweep.latest[case.subject]].traits
-    set = MatchedSet {
-      time: case.time,
-      case: case.subject,
-      controls: subjects_in(slots, index.order, profiles),
-      candidates: pool.size,
-      is_short: pool.size < design.controls_per_case,
-      labels: traits.labels,
-      measures: traits.measures,
-    }
-
-    prove follows_the_rules(set, subjects, design) by {
-      no_candidate_is_left_out(set.controls, subjects, design, case)
-    }
-
-    spec before = sweep
-    if pool.size > 0 {
-      sweep.record_draw(pool.runs, F64(slots.size) / F64(pool.size))
-    }
-
-    prove every subject in 0..subjects.size {
-      follows_the_formula(sweep.chance_of(subject), subject, sets + [set], subjects, design)
-    } by {
-      layers_are_few(profiles.size)
-      formula_takes_a_set(
-        before.chance_of(subject),
-        sweep.chance_of(subject),
-        layer_count(profiles.size) + 1,
-        subject,
-        sets,
-        set,
-        subjects,
-        design,
-      )
-    }
-
-    sets.push(set)
-  }
-
-  Draws { sets, control_chances: sweep.finish() }
-}
-
 // Dropping leaves exactly the sets with controls that the same seed gives otherwise.
 pub proof fn dropping_alters_no_draw(subjects: [Subject], design: Design, seed: Int) {
   spec dropping = Design { ..design, unmatched_events: :drop }
@@ -318,50 +216,4 @@ pub proof fn dropping_alters_no_draw(subjects: [Subject], design: Design, seed: 
   if sample(subjects, keeping, seed) returns kept {
     filter_same(kept.sets, set => set.candidates > 0, set => not set.controls.is_empty())
   }
-}
-
-// Returns the subjects in these slots, in order of position.
-fn subjects_in(slots: [Size], order: [Size], profiles: [Profile]) -> List<Size> {
-  proved require every slot in slots { slot < order.size and order[slot] < profiles.size }
-  proved require every i in 0..slots.size {
-    every j in 0..i {
-      profiles[order[slots[j]]].subject != profiles[order[slots[i]]].subject
-    }
-  }
-
-  claim result.size == slots.size and is_ascending(result)
-  claim every subject in result {
-    any slot in slots { profiles[order[slot]].subject == subject }
-  }
-
-  slots.map(slot => profiles[order[slot]].subject).sorted()
-}
-
-// Returns, for each profile, the move that takes its subject to its slot.
-fn moves_of(profiles: [Profile], slot_of: [Size]) -> List<Move> {
-  proved require slot_of.size == profiles.size
-  claim result.size == profiles.size and every at, move in result {
-    move.time == profiles[at].since
-      and move.subject == profiles[at].subject
-      and move.slot == slot_of[at]
-  }
-
-  List.filled_by(profiles.size, at => Move {
-    time: profiles[at].since,
-    subject: profiles[at].subject,
-    slot: slot_of[at],
-  })
-}
-
-// Returns the slot of each profile.
-fn inverse(order: [Size]) -> List<Size> {
-  proved require are_different(order) and every profile in order { profile < order.size }
-  claim every slot in result { slot < order.size }
-  claim result.size == order.size
-    and every slot, profile in order { profile < result.size and result[profile] == slot }
-
-  var slots = List.filled(order.size, Size(0))
-  for slot, profile in order { slots[profile] = slot }
-
-  slots
 }
