@@ -8,7 +8,7 @@ spec fn are_different(numbers: [Size]) -> Bool {
   }
 }
 
-pub proof fn ordering_is_complete(order: [Size], size: Int) {
+proof fn ordering_is_complete(order: [Size], size: Int) {
   require is_ordering(order, size)
   claim are_different(order) and every profile in order { profile < size }
   claim every profile in 0..size {
