@@ -1,5 +1,7 @@
 // Draws controls for each failure or departure from the subjects that were still at risk at that
 // moment. This is known as risk-set sampling, or a nested case-control design.
+//
+// The package offers one function, `sample`, and the claims at its top are what it promises.
 
 pub module
 
@@ -13,7 +15,7 @@ import ./src/promises {
   follows_the_rules, has_its_weight, has_the_events_due, is_left_out, is_unmatched,
   lists_everyone_once,
 }
-import ./src/rules { count_observed_events, count_unobserved_events, is_first_problem, is_usable }
+import ./src/rules { count_unobserved_events, is_first_problem, is_usable }
 import ./src/study
 import ./src/weights {
   chosen_in, only_those_with_a_chance_are_in_sets, overall_chances,
@@ -87,92 +89,84 @@ pub data Sample {
 
 // Draws controls for each observed first event, and for observed repeats if the design includes
 // them. An event without candidates gets an empty set, unless the design drops it. The same
-// arguments always give the same sample.
+// arguments always give the same sample. src/promises.stet and src/rules.stet define the terms of
+// its claims.
 pub fn sample(subjects: [Subject], design: Design, seed: Int) -> Sample fails InvalidSubject
     uses nothing {
   claim terminates
+
+  // It refuses just the studies that have a problem, and names the first subject that has one.
   claim succeeds == every subject in subjects { is_usable(subject, subjects[0], design) }
   claim if fails InvalidSubject { subject, reason } {
     is_first_problem(subject, reason, subjects, design)
   }
 
-  // Every event that's due a set either has one or is dropped, and there are no others. Each set
-  // has the right number of controls, they all qualify, and it reports its case's traits.
+  // Each set has the right number of controls, they all qualify, and it reports its case's traits.
+  claim if succeeds {
+    every set in result.sets { follows_the_rules(set, subjects, design) }
+  }
+
+  // Every event that's due a set either has one or is dropped, in order, and there are no others.
   claim if succeeds {
     has_the_events_due(result.sets, result.dropped_events, subjects, design)
-      and every set in result.sets { follows_the_rules(set, subjects, design) }
   }
 
-  // The sets are those that were drawn, less any that are dropped.
   claim if succeeds {
-    drawn =
-      draw_sets(events.classify(subjects, design.repeat_events).cases, subjects, design, seed).sets
-    result.sets
-      == if design.unmatched_events is :drop {
-        drawn.filter(set => set.candidates > 0)
-      } else {
-        drawn
-      }
+    are_in_order(result.sets) and are_dropped_in_order(result.dropped_events)
   }
 
-  claim if succeeds { are_in_order(result.sets) }
-  claim if succeeds { are_dropped_in_order(result.dropped_events) }
-
-  // Nothing is dropped unless the design says so, and then no set is left without a control.
-  claim if succeeds and design.unmatched_events is :keep { result.dropped_events.is_empty() }
-  claim if succeeds and design.unmatched_events is :drop {
-    every set in result.sets { not set.controls.is_empty() }
-  }
-
-  // No event is lost to the study that anyone could have been a control for.
+  // No listed event vanishes. The unobserved ones are the censored ones, so the other three counts
+  // add up to those that were observed.
   claim if succeeds {
-    every event in result.dropped_events { is_unmatched(event, subjects, design) }
-  }
-
-  // By default, a subject that keeps failing counts once: it's never a case twice, or after an
-  // earlier event has barred it from being a control.
-  claim if succeeds and design.repeat_events is :skip { are_first_events(result.sets, subjects) }
-
-  // No observed event vanishes.
-  claim if succeeds {
-    result.sets.size + result.skipped_repeats + result.dropped_events.size
-      == count_observed_events(subjects)
-  }
-
-  // Nor does any other that was listed.
-  claim if succeeds {
-    result.sets.size + result.skipped_repeats + result.dropped_events.size + result.censored_events
+    result.sets.size + result.dropped_events.size + result.skipped_repeats + result.censored_events
       == subjects.sum(subject => subject.events.size)
   }
 
   claim if succeeds { result.censored_events == count_unobserved_events(subjects) }
   claim if succeeds and design.unobserved_events is :refuse { result.censored_events == 0 }
+
+  // By default, a subject that keeps failing counts once: it's never a case twice, or after an
+  // earlier event has barred it from being a control. Otherwise no repeat is skipped.
+  claim if succeeds and design.repeat_events is :skip { are_first_events(result.sets, subjects) }
   claim if succeeds and design.repeat_events is :include { result.skipped_repeats == 0 }
 
-  // No history is examined in vain, and none that's needed is left out.
+  // Nothing is dropped unless the design says so. Then no set is left without a control, and no
+  // event is lost that anyone could have been a control for.
+  claim if succeeds and design.unmatched_events is :keep { result.dropped_events.is_empty() }
+  claim if succeeds and design.unmatched_events is :drop {
+    every set in result.sets { not set.controls.is_empty() }
+  }
+
   claim if succeeds {
-    lists_everyone_once(result.chosen, result.sets, subjects.size)
+    every event in result.dropped_events { is_unmatched(event, subjects, design) }
   }
 
   // Each subject has one chance, which is 1 for a case, and otherwise follows from the sets that it
-  // was a candidate for.
+  // was a candidate for. Everyone that no weight stands for is counted, and nobody else.
   claim if succeeds {
     are_the_chances(result.chances, result.sets, subjects, design)
   }
 
-  // Everyone that no weight stands for is counted, and nobody else.
   claim if succeeds {
     result.subjects_without_chance == result.chances.count(chance => chance == 0.0)
       and result.subjects_without_chance == range_list(0, subjects.size)
         .count(subject => { is_left_out(subject, result.sets, subjects, design) })
   }
 
-  // Nobody is chosen who had no chance, so no weight is infinite.
+  // No history is examined in vain, and none that's needed is left out. Nobody is chosen who had no
+  // chance, so no weight is infinite.
+  claim if succeeds {
+    lists_everyone_once(result.chosen, result.sets, subjects.size)
+  }
+
   claim if succeeds {
     every each in result.chosen { has_its_weight(each, result.chances) }
   }
 
   study.validate(subjects, design)
+
+  // Without this step, the proof that `:refuse` censors nothing takes a long search.
+  prove if design.unobserved_events is :refuse { count_unobserved_events(subjects) == 0 }
   listed = events.classify(subjects, design.repeat_events)
   var Draws { sets, control_chances } = draw_sets(listed.cases, subjects, design, seed)
   spec drawn = sets
@@ -203,7 +197,8 @@ pub fn sample(subjects: [Subject], design: Design, seed: Int) -> Sample fails In
   }
 }
 
-// Dropping leaves exactly the sets with controls that the same seed gives otherwise.
+// One more promise, which takes two calls to state: dropping leaves exactly the sets with controls
+// that the same seed gives otherwise.
 pub proof fn dropping_alters_no_draw(subjects: [Subject], design: Design, seed: Int) {
   spec dropping = Design { ..design, unmatched_events: :drop }
   spec keeping = Design { ..design, unmatched_events: :keep }

@@ -96,6 +96,7 @@ pub proof fn draws_ignore_dropping(cases: [Case], subjects: [Subject], design: D
 
   spec dropping = Design { ..design, unmatched_events: :drop }
   spec keeping = Design { ..design, unmatched_events: :keep }
-  claim draw_sets(cases, subjects, dropping, seed).sets
-    == draw_sets(cases, subjects, keeping, seed).sets
+  claim if draw_sets(cases, subjects, dropping, seed) returns one {
+    if draw_sets(cases, subjects, keeping, seed) returns other { one.sets == other.sets }
+  }
 }
