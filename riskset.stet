@@ -7,7 +7,7 @@ pub module
 
 must not panic
 
-import ./src/drawing { Draws, draw_sets, draws_ignore_dropping, only_first_events_have_sets }
+import ./src/drawing { Draws, draw_sets, only_first_events_have_sets }
 import ./src/dropping { drop_unmatched, formula_ignores_unmatched }
 import ./src/events
 import ./src/promises {
@@ -209,12 +209,6 @@ pub proof fn dropping_alters_no_draw(subjects: [Subject], design: Design, seed: 
   }
 
   if sample(subjects, keeping, seed) returns kept {
-    draws_ignore_dropping(
-      events.classify(subjects, design.repeat_events).cases,
-      subjects,
-      design,
-      seed,
-    )
     filter_same(kept.sets, set => set.candidates > 0, set => not set.controls.is_empty())
   }
 }

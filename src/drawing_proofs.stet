@@ -88,15 +88,3 @@ pub proof fn only_first_events_have_sets(sets: [MatchedSet], subjects: [Subject]
     }
   }
 }
-
-// What the design does with unmatched events has no say in the draws.
-pub proof fn draws_ignore_dropping(cases: [Case], subjects: [Subject], design: Design, seed: Int) {
-  require every subject in subjects { is_usable(subject, subjects[0], design) }
-  require are_the_cases(cases, subjects, design.repeat_events)
-
-  spec dropping = Design { ..design, unmatched_events: :drop }
-  spec keeping = Design { ..design, unmatched_events: :keep }
-  claim if draw_sets(cases, subjects, dropping, seed) returns one {
-    if draw_sets(cases, subjects, keeping, seed) returns other { one.sets == other.sets }
-  }
-}

@@ -20,7 +20,6 @@ pub fn Layout.new(subjects: [Subject], design: Design) -> Layout {
 
   profiles = profiles_of(subjects)
   index = Index.new(profiles, design.tolerances)
-  proof ordering_is_complete(index.order, profiles.size)
   Layout { profiles, index }
 }
 
@@ -29,7 +28,6 @@ pub fn Layout.moves(self) -> List<Move> {
   proved require is_ordering(@index.order, @profiles.size)
   claim @has_moves(result)
 
-  proof ordering_is_complete(@index.order, @profiles.size)
   slot_of = inverse(@index.order)
   List.filled_by(@profiles.size, at => Move {
     time: @profiles[at].since,

@@ -1,18 +1,10 @@
-// Facts about counting, which carry the modules' claims about slots over to subjects.
+// Facts that carry the other modules' claims about slots over to subjects, mostly by counting.
 
 part of slots
 
 spec fn are_different(numbers: [Size]) -> Bool {
   every i in 0..numbers.size {
     every j in 0..i { numbers[j] != numbers[i] }
-  }
-}
-
-proof fn ordering_is_complete(order: [Size], size: Int) {
-  require is_ordering(order, size)
-  claim are_different(order) and every profile in order { profile < size }
-  claim every profile in 0..size {
-    any each in order { each == profile }
   }
 }
 
