@@ -6,7 +6,7 @@ import ./pool { are_flags, is_member }
 import ./profile { start_of_time }
 import ./rounding { gains_through_other, has_gained }
 import ./runs { Run, are_ordered, is_in_a_run }
-import ./slot_chances { SlotChances, layer_count, layers_are_few }
+import ./slot_chances { SlotChances, layer_count }
 import ./tally { Tally }
 import ./timeline { Boundary, is_chronological, steps_through }
 
